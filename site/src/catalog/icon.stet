@@ -1,6 +1,6 @@
 import ../drawing/drawing { Drawing }
 
-pub type Build = stroke | shape | inset | badged
+pub type Build = shape | stroke | inset | badged
 
 pub data Icon {
   key name: Text,
