@@ -1,0 +1,88 @@
+// Says how alike two icons look at a toolbar's size.
+import ../catalog/icon { Icon }
+import ./pixels { ToolbarSize, blurred, rendered }
+
+// A difference in ink counts by its square, since the eye catches one sharp difference sooner than
+// many faint ones. A difference of this much counts for just its own size.
+const plain_difference = 64
+
+// Two icons clash if they're at least `limit` percent alike.
+pub table Strictness | label: Str | limit: Int {
+  lenient            | "Lenient"  | 88
+  normal             | "Normal"   | 80
+  strict             | "Strict"   | 70
+}
+
+// An icon at a toolbar's size. `ink` is what the screen shows, and `glance` is that blurred.
+pub data Thumbnail { icon: Icon, ink: List<u8>, glance: List<u8> }
+
+pub fn shrink(icon: Icon, size: ToolbarSize) -> Thumbnail {
+  ink = rendered(icon.drawing, size)
+  Thumbnail { icon, glance: blurred(ink, size), ink }
+}
+
+// Returns a percentage, which weighs the ink that two pictures share against the ink that differs.
+pub fn likeness(first: [u8], second: [u8]) -> Int {
+  claim 0 <= result <= 100
+  claim result == percentage(
+    shared_ink(first, second, min(first.size, second.size)),
+    differing_ink(first, second, min(first.size, second.size)),
+  )
+
+  var shared = 0, differing = 0
+  for pixel in 0..min(first.size, second.size) {
+    invariant shared == shared_ink(first, second, pixel)
+    invariant differing == differing_ink(first, second, pixel)
+
+    gap = Int(first[pixel]) - Int(second[pixel])
+    shared += Int(min(first[pixel], second[pixel])) * plain_difference
+    differing += gap * gap
+  }
+
+  if differing == 0 { 100 } else { shared * 100 / (shared + differing) }
+}
+
+pub fn do_clash(first: Thumbnail, second: Thumbnail, strictness: Strictness) -> Bool {
+  likeness(first.glance, second.glance) >= strictness.limit
+}
+
+spec fn percentage(shared: Int, differing: Int) -> Int {
+  if differing == 0 { 100 } else { shared * 100 / (shared + differing) }
+}
+
+spec fn shared_ink(first: [u8], second: [u8], count: Int) -> Int {
+  claim result >= 0
+
+  if not (0 < count <= min(first.size, second.size)) { return 0 }
+  shared_ink(first, second, count - 1)
+    + Int(min(first[count - 1], second[count - 1])) * plain_difference
+}
+
+spec fn differing_ink(first: [u8], second: [u8], count: Int) -> Int {
+  claim result >= 0
+
+  if not (0 < count <= min(first.size, second.size)) { return 0 }
+  gap = Int(first[count - 1]) - Int(second[count - 1])
+  differing_ink(first, second, count - 1) + gap * gap
+}
+
+proof fn sums_are_mutual(first: [u8], second: [u8], count: Int) {
+  claim shared_ink(first, second, count) == shared_ink(second, first, count)
+  claim differing_ink(first, second, count) == differing_ink(second, first, count)
+  claim differing_ink(first, first, count) == 0
+
+  if count > 0 { sums_are_mutual(first, second, count - 1) }
+}
+
+// So putting the tray in another order can't raise a warning or hide one.
+pub proof fn clashes_are_mutual(first: Thumbnail, second: Thumbnail, strictness: Strictness) {
+  claim do_clash(first, second, strictness) == do_clash(second, first, strictness)
+
+  sums_are_mutual(first.glance, second.glance, min(first.glance.size, second.glance.size))
+}
+
+pub proof fn a_twin_always_clashes(thumbnail: Thumbnail, strictness: Strictness) {
+  claim do_clash(thumbnail, thumbnail, strictness)
+
+  sums_are_mutual(thumbnail.glance, thumbnail.glance, thumbnail.glance.size)
+}
