@@ -14,3 +14,7 @@ pub fn icons_named(names: Str) -> List<Icon> {
 pub fn thumbnails_named(names: Str, size: ToolbarSize = :small) -> List<Thumbnail> {
   icons_named(names).map(icon => shrink(icon, size))
 }
+
+pub fn names_of(thumbnails: [Thumbnail]) -> Text {
+  thumbnails.map(thumbnail => thumbnail.icon.name).join(" ")
+}

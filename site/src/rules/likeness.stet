@@ -13,8 +13,11 @@ pub table Strictness | label: Str | limit: Int {
   strict             | "Strict"   | 70
 }
 
+// The largest toolbar's icons are 24 pixels a side.
+pub type Pixels = List<u8> where it.size <= 24 * 24
+
 // An icon at a toolbar's size. `ink` is what the screen shows, and `glance` is that blurred.
-pub data Thumbnail { icon: Icon, ink: List<u8>, glance: List<u8> }
+pub data Thumbnail { icon: Icon, ink: Pixels, glance: Pixels }
 
 pub fn shrink(icon: Icon, size: ToolbarSize) -> Thumbnail {
   ink = rendered(icon.drawing, size)
@@ -22,7 +25,7 @@ pub fn shrink(icon: Icon, size: ToolbarSize) -> Thumbnail {
 }
 
 // Returns a percentage, which weighs the ink that two pictures share against the ink that differs.
-pub fn likeness(first: [u8], second: [u8]) -> Int {
+pub fn likeness(first: Pixels, second: Pixels) -> Int {
   claim 0 <= result <= 100
   claim result == percentage(
     shared_ink(first, second, min(first.size, second.size)),

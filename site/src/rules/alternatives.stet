@@ -1,0 +1,124 @@
+// Finds clearer icons to stand in for one that clashes.
+import ../catalog/icon { Icon }
+import ./likeness { Strictness, Thumbnail, clashes_are_mutual, do_clash }
+
+// Lists the icons that could replace the pick at `place`, with the closest in meaning first.
+pub fn alternatives(
+  catalog: [Thumbnail],
+  picks: [Thumbnail],
+  place: Int,
+  strictness: Strictness,
+) -> List<Thumbnail> {
+  require 0 <= place < picks.size
+  claim every offer in result { share_a_keyword(picks[place].icon, offer.icon) }
+  claim every offer in result { is_distinct(offer, picks, place, strictness) }
+  claim every offer in result {
+    every pick in picks { pick.icon.name != offer.icon.name }
+  }
+
+  // Nothing that qualifies is held back.
+  claim every entry in catalog {
+    if can_stand_for(entry.icon, picks[place].icon)
+        and is_distinct(entry, picks, place, strictness) {
+      picks.any(pick => pick.icon.name == entry.icon.name)
+        or result.any(offer => offer.icon.name == entry.icon.name)
+    }
+  }
+
+  original = picks[place].icon
+  var offers = catalog.filter(entry => {
+    can_stand_for(entry.icon, original)
+      and picks.all(pick => pick.icon.name != entry.icon.name)
+      and stands_apart(entry, picks, place, strictness)
+  })
+
+  offers.sort_by(offer => remoteness(offer.icon, original))
+  offers
+}
+
+// Sharing just any keyword isn't enough. "Remove file" and "add folder" each share one with
+// "add file", and would both mislead in its place. A bare plus wouldn't.
+fn can_stand_for(candidate: Icon, original: Icon) -> Bool {
+  candidate.meaning.any(word => original.meaning.has(word))
+    and (candidate.subject.is_empty() or candidate.subject.any(word => original.has_keyword(word)))
+}
+
+fn stands_apart(
+  candidate: Thumbnail,
+  picks: [Thumbnail],
+  place: Int,
+  strictness: Strictness,
+) -> Bool {
+  claim result == is_distinct(candidate, picks, place, strictness)
+
+  for other, pick in picks {
+    if other != place and do_clash(candidate, pick, strictness) { return false }
+  }
+
+  true
+}
+
+// The best stand-in keeps the most of the meaning, then of the subject, and then keeps the style.
+fn remoteness(candidate: Icon, original: Icon) -> (Int, Int, Bool) {
+  lost_meaning = original.meaning.count(word => not candidate.has_keyword(word))
+  lost_subject = original.subject.count(word => not candidate.has_keyword(word))
+  (lost_meaning, lost_subject, candidate.is_solid() != original.is_solid())
+}
+
+pub fn shared_keywords(first: Icon, second: Icon) -> List<Text> {
+  first.keywords().filter(word => second.has_keyword(word))
+}
+
+// Swaps each pick that clashes for its best alternative, if it has one. It starts from the end, so
+// that of two look-alikes it's the earlier that stays.
+pub fn untangled(
+  catalog: [Thumbnail],
+  picks: [Thumbnail],
+  strictness: Strictness,
+) -> List<Thumbnail> {
+  claim is_fair_repair(result, picks, strictness)
+
+  var repaired: List<Thumbnail> = picks
+  for place in reverse 0..picks.size {
+    invariant is_fair_repair(repaired, picks, strictness)
+    invariant every earlier in 0..place { identical(repaired[earlier], picks[earlier]) }
+
+    if stands_apart(repaired[place], repaired, place, strictness) { continue }
+    offers = alternatives(catalog, repaired, place, strictness)
+    best = offers.first() else continue
+    prove every pick in repaired {
+      do_clash(pick, best, strictness) == do_clash(best, pick, strictness)
+    } by {
+      clashes_are_mutual(pick, best, strictness)
+    }
+
+    repaired[place] = best
+  }
+
+  repaired
+}
+
+spec fn share_a_keyword(first: Icon, second: Icon) -> Bool {
+  any word in second.meaning { first.meaning.has(word) }
+}
+
+// Whether `candidate` clashes with none of the picks, apart from the one at `place`.
+spec fn is_distinct(
+  candidate: Thumbnail,
+  picks: [Thumbnail],
+  place: Int,
+  strictness: Strictness,
+) -> Bool {
+  every other in 0..picks.size {
+    other == place or not do_clash(candidate, picks[other], strictness)
+  }
+}
+
+// Each icon is as it was, or else shares a keyword with that one and clashes with nothing.
+spec fn is_fair_repair(after: [Thumbnail], before: [Thumbnail], strictness: Strictness) -> Bool {
+  after.size == before.size and every place in 0..before.size {
+    identical(after[place], before[place])
+      or (share_a_keyword(before[place].icon, after[place].icon)
+        and is_distinct(after[place], after, place, strictness))
+  }
+}

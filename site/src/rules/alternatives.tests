@@ -1,0 +1,44 @@
+import ./helpers { icons_named, names_of, thumbnails_named }
+
+// Returns what's offered, out of `choices`, in place of the tray's first icon.
+fn offered(choices: Str, tray: Str) -> Text {
+  names_of(alternatives(thumbnails_named(choices), thumbnails_named(tray), 0, :normal))
+}
+
+fn repaired(choices: Str, tray: Str) -> Text {
+  names_of(untangled(thumbnails_named(choices), thumbnails_named(tray), :normal))
+}
+
+test "an alternative says the same thing about the same subject" {
+  expect offered("file-x-badge folder-plus file-solid plus file-plus-badge", "file-plus file-minus")
+    == "file-plus-badge plus"
+}
+
+test "an icon isn't offered if it's in the tray, or looks like any other pick" {
+  expect offered("plus circle-plus diamond-plus", "file-plus file-minus circle-minus plus")
+    == "diamond-plus"
+}
+
+test "an alternative may look like the icon that it replaces" {
+  expect offered("phone-solid tablet-solid", "tablet-solid") == "phone-solid"
+}
+
+test "the same style comes first" {
+  expect offered("square-plus plus diamond-plus-solid", "circle-plus-solid")
+    == "diamond-plus-solid square-plus plus"
+}
+
+test "the shared keywords come from both the meaning and the subject" {
+  pair = icons_named("file-x file-minus")
+  expect shared_keywords(pair[0], pair[1]) == ["remove", "file", "document", "page"]
+}
+
+test "untangling keeps the earlier icon, and doesn't swap in two that look alike" {
+  choices = "file-plus-badge file-minus-badge file-check-badge minus home-solid"
+  expect repaired(choices, "file-plus home file-minus file-check")
+    == "file-plus home minus file-check-badge"
+}
+
+test "untangling swaps the earlier icon if it has to, and leaves a pair that it can't help" {
+  expect repaired("plus", "file-plus file-minus lock unlock") == "plus file-minus lock unlock"
+}
