@@ -1,0 +1,39 @@
+import ./helpers { icons_named }
+
+const shelf = "folder trash card cart circle file-plus file-plus-badge folder-plus-solid plus"
+
+fn found(query: Str, ticked: [Facet] = []) -> Text {
+  icons = matching(icons_named(shelf), query).filter(icon => passes(icon, ticked))
+  icons.map(icon => icon.name).join(" ")
+}
+
+expect found("  ") == shelf
+expect found("delete") == "trash"
+expect found("car") == "card cart"
+expect found("New, DOCUMENTS") == "file-plus file-plus-badge"
+expect found("plus") == "plus file-plus file-plus-badge folder-plus-solid"
+expect found("file-plus-badge") == "file-plus-badge"
+expect found("ash") == ""
+expect found("日本") == ""
+
+test "a whole word ranks above the start of one" {
+  expect matching(icons_named("play star-solid"), "star").map(icon => icon.name)
+    == ["star-solid", "play"]
+}
+
+test "facets widen within a group, and narrow across groups" {
+  expect found("add", ticked: [:inset, :stroke]) == "file-plus folder-plus-solid plus"
+  expect found("add", ticked: [:inset, :stroke, :outline]) == "file-plus plus"
+  expect found("", ticked: [:curved]) == "circle"
+}
+
+test "a facet's count heeds the other groups, and not its own" {
+  expect facet_count(icons_named(shelf), :inset, [:badged]) == 2
+  expect facet_count(icons_named(shelf), :inset, [:badged, :solid]) == 1
+}
+
+test "only the last word is completed, and only to something that's there" {
+  expect completions(icons_named(shelf), "new d") == ["new directory", "new document"]
+  expect completions(icons_named(shelf), "delete").is_empty()
+  expect completions(icons_named(shelf), "").is_empty()
+}
