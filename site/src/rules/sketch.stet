@@ -1,0 +1,77 @@
+// Ranks icons by how well they match a sketch.
+import ../catalog/icon { Icon }
+import ../drawing/geometry { Figure, Point, Segment }
+import ./shape { Shape }
+
+// A place that the pen passed, in whole pixels from the pad's corner. A sketch is a list of these.
+pub data Dot { x: i32, y: i32, starts_stroke: Bool = false }
+
+// The same, measured from the sketch's first dot.
+data Offset { x: Int, y: Int, starts_stroke: Bool }
+
+pub data Candidate { icon: Icon, shape: Shape }
+
+pub fn Candidate.new(icon: Icon) -> Candidate {
+  Candidate { icon, shape: Shape(icon.drawing.strokes + icon.drawing.cuts) }
+}
+
+// Taps alone have no shape to go by.
+pub fn has_line(sketch: [Dot]) -> Bool { sketch.any(dot => not dot.starts_stroke) }
+
+// Returns the icons with the best match first.
+pub fn ranked(candidates: [Candidate], sketch: [Dot]) -> List<Icon> {
+  // Where the sketch was drawn is taken out in whole numbers, before anything can be rounded.
+  best_first(candidates, offsets(sketch))
+}
+
+pub proof fn ranks_the_same_anywhere(
+  candidates: [Candidate],
+  here: [Dot],
+  there: [Dot],
+  across: Int,
+  down: Int,
+) {
+  require there.size == here.size
+  require every index, dot in here {
+    there[index].x == dot.x + across
+      and there[index].y == dot.y + down
+      and there[index].starts_stroke == dot.starts_stroke
+  }
+
+  claim identical(ranked(candidates, there), ranked(candidates, here))
+
+  prove offsets(there) == offsets(here)
+}
+
+fn offsets(sketch: [Dot]) -> List<Offset> {
+  first = sketch.first() else return []
+  sketch.map(dot => Offset {
+    x: Int(dot.x) - first.x,
+    y: Int(dot.y) - first.y,
+    starts_stroke: dot.starts_stroke,
+  })
+}
+
+fn best_first(candidates: [Candidate], sketch: [Offset]) -> List<Icon> {
+  shape = Shape(smoothed(sketch))
+  scored = candidates.map(candidate => (shape.resemblance(candidate.shape), candidate.icon))
+  scored.sorted_by(((score, _)) => -score).map(((_, icon)) => icon)
+}
+
+// Joins the dots by lines of several pixels. A slow pen moves a pixel at a time, and its diagonals
+// would otherwise be staircases.
+fn smoothed(sketch: [Offset]) -> Figure {
+  var lines = Figure(), from = Point { x: 0.0, y: 0.0 }
+  for index, dot in sketch {
+    to = Point { x: F64(dot.x), y: F64(dot.y) }
+    ends_stroke = sketch.get(index + 1)?.starts_stroke else true
+    if dot.starts_stroke {
+      from = to
+    } else if ends_stroke or from.distance_to(to) >= 6.0 {
+      lines.push(Segment { from, to })
+      from = to
+    }
+  }
+
+  lines
+}

@@ -1,0 +1,60 @@
+import ../catalog/catalog
+import ../drawing/notation { figure }
+import ./helpers { icons_named }
+
+fn drawn(strokes: Str, scale: F64 = 1.0) -> List<Dot> {
+  var sketch = List<Dot>()
+  for line in figure(strokes) {
+    for index, point in [line.from, line.to] {
+      (x, y) = ((point.x * scale).to_int_clamped(0, 999), (point.y * scale).to_int_clamped(0, 999))
+      sketch.push(Dot { x: i32(x), y: i32(y), starts_stroke: index == 0 })
+    }
+  }
+
+  sketch
+}
+
+const rough_sketches = [
+  ("home", "12,48 52,8 95,45 91,93 15,90 12,48"),
+  ("heart", "50,92 18,58 7,34 16,15 35,13 50,32 63,14 84,13 95,33 82,60 52,90"),
+  ("magnifier", "40,8 62,16 70,38 60,62 38,69 16,60 8,37 18,15 42,9; 62,63 95,92"),
+  ("mail", "5,20 96,23 94,82 7,80 5,22; 6,22 50,56 95,24"),
+  ("star", "50,5 62,36 96,39 70,60 80,94 51,75 20,95 29,61 4,38 38,35 49,7"),
+  ("check", "8,52 34,83 94,18"),
+  ("right", "5,50 92,52; 60,17 94,51 58,85"),
+  ("bolt", "58,4 20,55 48,57 42,97 82,42 54,41 58,6"),
+  ("funnel", "5,8 95,10 59,52 58,93 42,84 41,52 6,10"),
+  ("minus", "5,50 40,53 70,49 95,52"),
+  ("eye", "4,50 25,27 50,20 76,28 96,50 75,73 50,80 24,72 4,51; 50,38 62,50 50,62 38,50 50,38"),
+  ("folder", "5,15 38,14 48,28 95,29 94,85 6,86 5,16"),
+  ("cloud", "25,80 7,68 8,50 24,42 33,22 55,17 72,38 90,45 96,64 82,80 25,81"),
+]
+
+test "a rough sketch puts its icon among the first three outlines, whether it's large or small" {
+  candidates = catalog.build().filter(icon => not icon.is_solid()).map(icon => Candidate(icon))
+  for (name, strokes) in rough_sketches {
+    for scale in [0.6, 2.0] {
+      best = ranked(candidates, drawn(strokes, scale: scale))[..3].map(icon => icon.name)
+      expect best.has(name)
+    }
+  }
+}
+
+test "a diagonal that's drawn a pixel at a time is still a diagonal" {
+  var sketch = List<Dot>()
+  for step in 0..100 {
+    sketch.push(Dot { x: i32((step + 1) / 2), y: i32(step / 2), starts_stroke: step == 0 })
+  }
+
+  for step in 0..100 {
+    sketch.push(Dot { x: i32(50 - (step + 1) / 2), y: i32(step / 2), starts_stroke: step == 0 })
+  }
+
+  candidates = icons_named("hash grid plus x").map(icon => Candidate(icon))
+  expect ranked(candidates, sketch)[0].name == "x"
+}
+
+test "any scribble has a resemblance from 0 to 1" (sketch: List<Dot>) {
+  score = Shape(smoothed(offsets(sketch))).resemblance(Shape(figure("circle 12,12 9")))
+  expect 0.0 <= score <= 1.0
+}
