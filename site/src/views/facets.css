@@ -1,0 +1,12 @@
+.facets { display: grid; gap: 1.1rem }
+fieldset { display: grid; gap: 0; margin: 0; padding: 0; border: 0; align-content: start }
+legend { padding: 0; margin-bottom: 0.3rem }
+label { display: flex; align-items: center; gap: 0.55rem; margin: 0; padding: 0.2rem 0; font-weight: 400; cursor: pointer }
+input { margin: 0 }
+
+.count {
+  margin-inline-start: auto;
+  color: var(--muted-foreground);
+  font-size: 0.78rem;
+  font-variant-numeric: tabular-nums;
+}

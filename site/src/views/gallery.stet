@@ -1,0 +1,59 @@
+import icons
+import widgets/combobox
+import ../catalog/icon { Icon }
+import ../rules/search
+import ../state/finder
+import ./glyph { Glyph }
+
+pub view Gallery() {
+  task show_best_first {
+    restart on finder.query, finder.ticked
+
+    Window.scroll("results", 0, 0)
+  }
+
+  <section class="gallery" aria-label="Icons">
+    <header>
+      <SearchField/>
+      <p class="found" role="status">{finder.results.size.with_noun("icon", "icons")}</p>
+    </header>
+    <div id="results">
+      if finder.results.is_empty() {
+        <div class="empty">
+          <p>"No icon matches. Try another word, or fewer facets."</p>
+          <button on.click={finder.show_all()}>"Show all icons"</button>
+        </div>
+      }
+      <ul>
+        for icon in finder.results { <li><Tile icon={icon}/></li> }
+      </ul>
+    </div>
+  </section>
+}
+
+view SearchField() {
+  live completions = search.completions(finder.results, finder.query)
+
+  <div class="search">
+    <icons.Icon class="lens" name={icons.search}/>
+    <combobox.Combobox
+      id="search"
+      class="field"
+      aria-label="Search"
+      placeholder="Search by meaning: delete, new file, upload…"
+      text={finder.query}
+      options={@completions[..min(@completions.size, 5)]}
+      on.input={finder.search_for(value)}
+      on.pick={finder.search_for(value)}
+    >
+      view row(completion) { {completion} }
+    </combobox.Combobox>
+  </div>
+}
+
+view Tile(icon: Icon) {
+  <div class="tile">
+    <Glyph icon={icon} size={36}/>
+    <span class="name">{icon.name}</span>
+  </div>
+}

@@ -1,0 +1,46 @@
+import test_tabs { css, open_tab }
+
+with test_tabs
+
+test "a word finds icons by what they mean" {
+  tab = open_tab("/")
+  expect tab.texts(css(".found")) == ["398 icons"] and tab.count(css(".tile")) == 398
+  tab.type("Search", "settings")
+  expect tab.texts(css(".tile")) == ["gear", "wrench", "sliders", "gear-solid", "wrench-solid"]
+  expect tab.texts(css(".found")) == ["5 icons"]
+}
+
+test "facets narrow the results, and count what each would show" {
+  tab = open_tab("/")
+  tab.type("Search", "settings")
+  tab.click("Outline")
+  expect tab.texts(css(".tile")) == ["gear", "wrench", "sliders"]
+  expect tab.texts(css(".facets .count"))[..6] == ["3", "2", "1", "2", "0", "0"]
+  tab.click("Base shape")
+  tab.click("Outline")
+  expect tab.texts(css(".tile")) == ["gear", "wrench", "gear-solid", "wrench-solid"]
+}
+
+test "a half-typed word can be finished from the list" {
+  tab = open_tab("/")
+  tab.type("Search", "pref")
+  tab.click(css("[role=option]", text: "preferences"))
+  expect tab.value("Search") == "preferences"
+}
+
+test "a search that finds nothing offers a way back" {
+  tab = open_tab("/")
+  tab.click("Solid")
+  tab.type("Search", "zebra")
+  expect tab.count(css(".tile")) == 0
+  tab.click("Show all icons")
+  expect tab.count(css(".tile")) == 398
+    and tab.value("Search") == ""
+    and not tab.is_checked("Solid")
+}
+
+test "a tile draws its own icon" {
+  tab = open_tab("/")
+  tab.type("Search", "chevron-left")
+  expect tab.attribute(css(".tile .glyph path"), "d") == "M15 5L8 12L15 19"
+}
