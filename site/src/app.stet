@@ -1,5 +1,7 @@
+import widgets/tooltips
 import ./views/facets { Facets }
 import ./views/gallery { Gallery }
+import ./views/sketch_pad { SketchPad }
 
 view Page() {
   <main>
@@ -8,8 +10,10 @@ view Page() {
         <img src="/favicon.svg" alt="" width="36" height="36"/>
         <h1>"Icons That Stay Distinct"</h1>
       </header>
+      <SketchPad/>
       <Facets/>
     </div>
     <Gallery/>
+    <tooltips.Tooltips/>
   </main>
 }

@@ -6,7 +6,15 @@ import ./shape { Shape }
 // A place that the pen passed, in whole pixels from the pad's corner. A sketch is a list of these.
 pub data Dot { x: i32, y: i32, starts_stroke: Bool = false }
 
-// The same, measured from the sketch's first dot.
+pub fn nearest_dot(point: Point, starts_stroke: Bool = false) -> Dot {
+  Dot { x: whole(point.x), y: whole(point.y), starts_stroke }
+}
+
+fn whole(place: F64) -> i32 {
+  i32(place.round_half_ceiling().to_int_clamped(i32.min_value(), i32.max_value()))
+}
+
+// A dot, measured from the sketch's first dot.
 data Offset { x: Int, y: Int, starts_stroke: Bool }
 
 pub data Candidate { icon: Icon, shape: Shape }

@@ -1,14 +1,23 @@
 // What the designer is looking for, and the icons that it finds.
 import ../catalog/catalog
 import ../rules/search { Facet }
+import ../rules/sketch { Candidate, Dot }
 
 pub live all_icons = catalog.build()
 
 pub var query = ""
 pub var ticked: List<Facet> = []
+pub var dots: List<Dot> = []
 
 pub live word_matches = search.matching(@all_icons, @query)
-pub live results = @word_matches.filter(icon => search.passes(icon, @ticked))
+pub live is_ranked_by_shape = sketch.has_line(@dots)
+pub live results = if @is_ranked_by_shape { sketch.ranked(@candidates, @dots) } else { @matches }
+
+live matches = @word_matches.filter(icon => search.passes(icon, @ticked))
+live candidates = @matches.filter_map(icon => @candidates_by_name.get(icon.name))
+
+// The shapes are worked out once, and not at each change to the search.
+live candidates_by_name = Map.of(@all_icons, icon => (icon.name, Candidate(icon)))
 
 pub fn search_for(text: Str) { @query = text }
 
@@ -16,6 +25,14 @@ pub fn set_ticked(facet: Facet, is_ticked: Bool) {
   @ticked.retain(other => other != facet)
   if is_ticked { @ticked.push(facet) }
 }
+
+pub fn add_stroke(stroke: [Dot]) { @dots.extend(stroke) }
+
+pub fn undo_stroke() {
+  @dots.truncate(@dots.find_last_where(dot => dot.starts_stroke) else return)
+}
+
+pub fn replace_sketch(fresh: [Dot]) { @dots = fresh }
 
 pub fn show_all() {
   @query = ""

@@ -7,7 +7,7 @@ import ./glyph { Glyph }
 
 pub view Gallery() {
   task show_best_first {
-    restart on finder.query, finder.ticked
+    restart on finder.query, finder.ticked, finder.dots
 
     Window.scroll("results", 0, 0)
   }
@@ -15,7 +15,10 @@ pub view Gallery() {
   <section class="gallery" aria-label="Icons">
     <header>
       <SearchField/>
-      <p class="found" role="status">{finder.results.size.with_noun("icon", "icons")}</p>
+      <p class="found" role="status">
+        {finder.results.size.with_noun("icon", "icons")}
+        if finder.is_ranked_by_shape { ", closest to your sketch first" }
+      </p>
     </header>
     <div id="results">
       if finder.results.is_empty() {

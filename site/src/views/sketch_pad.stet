@@ -1,0 +1,103 @@
+import icons
+import ../drawing/geometry { Point }
+import ../rules/doodles { Doodle }
+import ../rules/sketch { Dot, nearest_dot }
+import ../state/finder
+import ./tool_button { ToolButton }
+
+pub view SketchPad() {
+  <section aria-label="Sketch">
+    <header>
+      <h2>"Sketch a shape"</h2>
+      <ToolButton
+        label="Undo stroke"
+        icon={icons.undo_2}
+        disabled={finder.dots.is_empty()}
+        on.click={finder.undo_stroke()}
+      />
+      <ToolButton
+        label="Clear sketch"
+        icon={icons.eraser}
+        disabled={finder.dots.is_empty()}
+        on.click={finder.replace_sketch([])}
+      />
+    </header>
+    <div class="frame">
+      <Paper/>
+    </div>
+    <p class="doodles">
+      "Or try a"
+      for doodle in Doodle.all {
+        <button
+          class="small"
+          aria-label="Sketch a {doodle.name}"
+          on.click={finder.replace_sketch(doodle.dots())}
+        >
+          {doodle.name}
+        </button>
+      }
+    </p>
+  </section>
+}
+
+view Paper() {
+  // The stroke that's being drawn joins the sketch only when its pointer lifts.
+  var stroke: List<Dot> = []
+  var pointer: Int? = none
+
+  // This puts the sketch's first dot on a whole pixel, so that the rest round the same way wherever
+  // it began.
+  var nudge = Point { x: 0.0, y: 0.0 }
+
+  fn place_of(event: PointerEvent) -> Point {
+    Point { x: event.x + @nudge.x, y: event.y + @nudge.y }
+  }
+
+  fn begin(event: PointerEvent) {
+    if event.button != 0 or (@pointer else event.id) != event.id { return }
+    if finder.dots.is_empty() {
+      @nudge = Point { x: event.x.round() - event.x, y: event.y.round() - event.y }
+    }
+
+    @pointer = event.id
+    @stroke = [nearest_dot(place_of(event), starts_stroke: true)]
+  }
+
+  // A dot past the pad's edge is kept as it is. Clamping it would make the shape depend on its
+  // place.
+  fn extend(event: PointerEvent) {
+    if @pointer != event.id { return }
+    dot = nearest_dot(place_of(event))
+    if @stroke.last() is some(last) and (last.x, last.y) != (dot.x, dot.y) { @stroke.push(dot) }
+  }
+
+  fn end(event: PointerEvent, is_kept: Bool) {
+    if @pointer != event.id { return }
+    if is_kept { finder.add_stroke(@stroke) }
+    @pointer = none
+    @stroke = []
+  }
+
+  <svg
+    id="pad"
+    role="img"
+    aria-label="Sketch pad"
+    on.pointerdown={begin(event)}
+    on.pointermove={extend(event)}
+    on.pointerup={end(event, is_kept: true)}
+    on.pointercancel={end(event, is_kept: false)}
+  >
+    <path d={trail(finder.dots + @stroke)}/>
+  </svg>
+  if finder.dots.is_empty() and @stroke.is_empty() {
+    <p class="hint">
+      <icons.Icon name={icons.pencil_line}/>"Draw a rough outline, anywhere and at any size"
+    </p>
+  }
+}
+
+fn trail(dots: [Dot]) -> Text {
+  dots
+    .map(dot => if dot.starts_stroke { "M{dot.x} {dot.y}h0" } else { "L{dot.x} {dot.y}" })
+    .join("")
+}

@@ -1,0 +1,88 @@
+import test_tabs { BrowserTab, css, open_tab }
+
+with test_tabs
+
+const pad = css("#pad")
+const tick = [(10.0, 50.0), (36.0, 80.0), (95.0, 18.0)]
+const zigzag = [(10.0, 10.0), (22.25, 12.25), (12.25, 24.25), (25.25, 27.25), (18.25, 15.25)]
+
+fn draw(tab: BrowserTab, points: [(F64, F64)], across: F64 = 0.0, down: F64 = 0.0) {
+  for index, (x, y) in points {
+    tab.point_at(pad, x + across, y + down)
+    if index == 0 { tab.pointer_down() }
+  }
+
+  tab.pointer_up()
+}
+
+fn ink(tab: BrowserTab) -> Text? { tab.attribute(css("#pad path"), "d") }
+
+test "a sketch brings its icon to the front, until it's cleared" {
+  tab = open_tab("/")
+  draw(tab, tick)
+  expect ink(tab) == "M10 50h0L36 80L95 18"
+  expect tab.texts(css(".tile"))[0] == "check"
+  expect tab.texts(css(".found")) == ["398 icons, closest to your sketch first"]
+  tab.click("Clear sketch")
+  expect tab.texts(css(".tile"))[0] == "file" and ink(tab) == ""
+}
+
+test "the whole ranking is the same far away, between pixels, and over the pad's edge" {
+  tab = open_tab("/")
+  draw(tab, zigzag)
+  ranking = tab.texts(css(".tile"))
+  for (across, down) in [(150.0, 90.0), (40.375, 60.375), (212.0, 210.0)] {
+    tab.click("Clear sketch")
+    draw(tab, zigzag, across: across, down: down)
+    expect tab.texts(css(".tile")) == ranking
+  }
+}
+
+test "a sketch ranks only what the word and the facets leave" {
+  tab = open_tab("/")
+  tab.click("Sketch a cloud")
+  tab.click("Outline")
+  tab.click("Mark inside")
+  tab.type("Search", "download")
+  expect tab.texts(css(".tile")) == ["cloud-down", "circle-down", "square-down"]
+}
+
+test "each ready-made sketch finds its icon" {
+  tab = open_tab("/")
+  for (doodle, name) in [("house", "home"), ("lens", "magnifier"), ("cloud", "cloud")] {
+    tab.click("Sketch a {doodle}")
+    expect tab.texts(css(".tile"))[0] == name
+  }
+}
+
+test "undo takes back one stroke at a time" {
+  tab = open_tab("/")
+  draw(tab, [(20.0, 100.0), (180.0, 102.0)])
+  draw(tab, [(100.0, 20.0), (98.0, 180.0)])
+  expect tab.texts(css(".tile"))[0] == "plus"
+  tab.click("Undo stroke")
+  expect tab.texts(css(".tile"))[0] == "minus"
+  tab.click("Undo stroke")
+  expect tab.is_disabled("Undo stroke")
+}
+
+test "a tap ranks nothing, and hovering draws nothing" {
+  tab = open_tab("/")
+  draw(tab, [(50.0, 50.0)])
+  tab.point_at(pad, 90.0, 90.0)
+  expect ink(tab) == "M50 50h0" and tab.texts(css(".found")) == ["398 icons"]
+}
+
+test "a second finger is ignored, and an interrupted stroke is dropped" {
+  tab = open_tab("/")
+  tab.finger_down(pad, 20.0, 20.0)
+  tab.finger_down(pad, 150.0, 150.0, finger: 2)
+  tab.finger_move(pad, 150.0, 40.0, finger: 2)
+  tab.finger_up(finger: 2)
+  expect ink(tab) == "M20 20h0"
+  tab.finger_move(pad, 20.0, 120.0)
+  tab.cancel_touch()
+  expect ink(tab) == ""
+  draw(tab, tick)
+  expect tab.texts(css(".tile"))[0] == "check"
+}
