@@ -1,4 +1,4 @@
-main { display: grid; grid-template-columns: auto minmax(0, 1fr); height: 100dvh }
+main { display: grid; grid-template-columns: auto minmax(0, 1fr) 27rem; height: 100dvh }
 
 .sidebar {
   display: grid;

@@ -2,6 +2,7 @@ import widgets/tooltips
 import ./views/facets { Facets }
 import ./views/gallery { Gallery }
 import ./views/sketch_pad { SketchPad }
+import ./views/tray_panel { TrayPanel }
 
 view Page() {
   <main>
@@ -14,6 +15,7 @@ view Page() {
       <Facets/>
     </div>
     <Gallery/>
+    <TrayPanel/>
     <tooltips.Tooltips/>
   </main>
 }

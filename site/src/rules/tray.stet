@@ -9,7 +9,7 @@ pub type Tray { pub readonly names: List<Text> }
     every earlier in 0..later { @names[earlier] != @names[later] }
   }
 
-Tray is Json
+pub Tray is Json
 
 pub fn Tray.new(names: [Text] = []) -> Tray {
   var tray = Tray { names: [] }

@@ -3,6 +3,7 @@ import widgets/combobox
 import ../catalog/icon { Icon }
 import ../rules/search
 import ../state/finder
+import ../state/toolbar
 import ./glyph { Glyph }
 
 pub view Gallery() {
@@ -55,8 +56,17 @@ view SearchField() {
 }
 
 view Tile(icon: Icon) {
-  <div class="tile">
+  live is_picked = toolbar.is_picked(icon.name)
+
+  <button
+    class="plain tile"
+    aria-label="Pick {icon.name}"
+    aria-pressed={@is_picked}
+    data-tip={icon.keywords().join(", ")}
+    on.click={if @is_picked { toolbar.remove(icon.name) } else { toolbar.add(icon.name) }}
+  >
     <Glyph icon={icon} size={36}/>
     <span class="name">{icon.name}</span>
-  </div>
+    if @is_picked { <icons.Icon class="corner" name={icons.check}/> }
+  </button>
 }

@@ -1,0 +1,66 @@
+// The tray that's being put together, which the browser keeps, and how it's checked.
+import json { Json }
+import storage
+import extra/undo
+import ../rules/likeness { Strictness, shrink }
+import ../rules/pixels { ToolbarSize }
+import ../rules/tray { Tray }
+import ./finder
+
+// A first visit starts with a few look-alikes, so that there's something to try.
+const sample: List<Text> = [
+  "file-plus", "file-minus", "folder", "cloud-up", "cloud-down", "magnifier", "circle-info",
+  "clock",
+]
+
+data Settings { size: ToolbarSize = :small, strictness: Strictness = :normal }
+Settings is Json
+
+var history = undo.History<Tray>.new()
+
+// If the history outlived another tab's change, Undo would erase that change.
+live saved = storage.slot("tray", Tray(sample), on.outside_change: @history.clear())
+live settings = storage.slot("settings", Settings {})
+
+pub live size = @settings.value.size
+pub live thumbnails = finder.all_icons.map(icon => shrink(icon, @size))
+pub live picks = @saved.value.picks(@thumbnails)
+pub live can_undo = @history.can_undo()
+pub live can_redo = @history.can_redo()
+
+pub fn is_picked(name: Text) -> Bool { @saved.value.names.has(name) }
+
+pub fn add(name: Text) { change(it => it.add(name)) }
+
+pub fn remove(name: Text) { change(it => it.remove(name)) }
+
+pub fn move(name: Text, next: Text?) { change(it => it.move(name, next)) }
+
+pub fn clear() { save(Tray()) }
+
+pub fn load_sample() { save(Tray(sample)) }
+
+pub fn step_back() {
+  var restored = copy @saved.value
+  if @history.undo(edit restored) { @saved.set(restored) }
+}
+
+pub fn step_forward() {
+  var restored = copy @saved.value
+  if @history.redo(edit restored) { @saved.set(restored) }
+}
+
+pub fn set_size(chosen: ToolbarSize) { @settings.change(it => it.size = chosen) }
+
+fn change(make_change: fn(edit Tray)) {
+  @saved.read_again()
+  var changed = copy @saved.value
+  make_change(edit changed)
+  save(changed)
+}
+
+fn save(changed: Tray) {
+  if changed == @saved.value { return }
+  @history.record(@saved.value)
+  @saved.set(changed)
+}

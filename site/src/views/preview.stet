@@ -1,0 +1,36 @@
+import ../rules/pixels { ToolbarSize }
+import ../state/toolbar
+import ./glyph { Glyph }
+
+// Shows the picks at their real size, on a light toolbar and a dark one.
+pub view Preview() {
+  var is_squinting = false
+
+  <div
+    class="bars"
+    class.squinting={@is_squinting}
+    role="img"
+    aria-label="The picks at {toolbar.size.pixels} pixels"
+  >
+    <Bar class="on-light"/>
+    <Bar class="on-dark"/>
+  </div>
+  <div class="controls">
+    <div class="segmented" role="group" aria-label="Toolbar size">
+      for size in ToolbarSize.all {
+        <button class="small" aria-pressed={size == toolbar.size} on.click={toolbar.set_size(size)}>
+          "{size.pixels} px"
+        </button>
+      }
+    </div>
+    <label><input type="checkbox" role="switch" checked={edit @is_squinting}/>"Squint"</label>
+  </div>
+}
+
+view Bar(...div) {
+  <div class="bar" ...>
+    for pick in toolbar.picks key pick.icon.name {
+      <Glyph icon={pick.icon} size={toolbar.size.pixels}/>
+    }
+  </div>
+}

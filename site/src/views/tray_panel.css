@@ -1,0 +1,46 @@
+aside {
+  display: flex;
+  flex-direction: column;
+  gap: 0.9rem;
+  padding: 0 1.25rem 1.5rem;
+  border-left: 1px solid var(--rule);
+  overflow-y: auto;
+  outline: none;
+}
+
+header {
+  position: sticky;
+  top: 0;
+  z-index: 2;
+  display: flex;
+  align-items: center;
+  gap: 0.15rem;
+  margin-bottom: -0.6rem;
+  padding: 1rem 0 0.6rem;
+  background: var(--paper);
+}
+
+h2 { flex: 1 }
+
+.picks { gap: 0.3rem }
+
+.picks > :global(li) {
+  gap: 0;
+  padding: 0;
+  border: 1px solid var(--rule);
+  border-radius: 0.5rem;
+  background: var(--sheet);
+}
+
+.pick { display: flex; align-items: center; gap: 0.3rem; font-size: 0.75rem; white-space: nowrap }
+
+.pick button {
+  display: grid;
+  place-content: center;
+  width: 1.5rem;
+  height: 1.8rem;
+  margin-left: -0.3rem;
+  color: var(--muted-foreground);
+}
+
+.pick button:hover { color: var(--foreground) }

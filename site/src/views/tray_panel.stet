@@ -1,0 +1,70 @@
+import icons
+import extra/sortable { Sortable }
+import ../catalog/icon { Icon }
+import ../state/toolbar
+import ./glyph { Glyph }
+import ./preview { Preview }
+import ./tool_button { ToolButton }
+
+pub view TrayPanel() {
+  <aside id="tray" aria-label="Tray" tabindex="-1">
+    <header>
+      <h2>"Tray · {toolbar.picks.size.with_noun("icon", "icons")}"</h2>
+      <ToolButton
+        label="Undo"
+        icon={icons.undo_2}
+        disabled={not toolbar.can_undo}
+        on.click={toolbar.step_back()}
+      />
+      <ToolButton
+        label="Redo"
+        icon={icons.redo_2}
+        disabled={not toolbar.can_redo}
+        on.click={toolbar.step_forward()}
+      />
+      <ToolButton
+        label="Empty the tray"
+        icon={icons.trash_2}
+        disabled={toolbar.picks.is_empty()}
+        on.click={toolbar.clear()}
+      />
+    </header>
+    if toolbar.picks.is_empty() {
+      <div class="empty">
+        <p>
+          "Pick icons from the gallery. They'll shrink to toolbar size here, and any that look alike will be flagged."
+        </p>
+        <button on.click={toolbar.load_sample()}>"Load a sample toolbar"</button>
+      </div>
+    } else {
+      <Preview/>
+      <Picks/>
+    }
+  </aside>
+}
+
+view Picks() {
+  live picked = toolbar.picks.map(pick => pick.icon)
+
+  <Sortable
+    class="picks"
+    items={@picked}
+    id={icon => icon.name}
+    name={icon => icon.name}
+    label="Picked icons"
+    flow={:across}
+    on.move={toolbar.move(value.id, value.before)}
+  >
+    view row(icon) { <Pick icon={icon}/> }
+  </Sortable>
+}
+
+view Pick(icon: Icon) {
+  <span class="pick">
+    <Glyph icon={icon} size={18}/>
+    {icon.name}
+    <button class="plain" aria-label="Remove {icon.name}" on.click={toolbar.remove(icon.name)}>
+      <icons.Icon name={icons.x}/>
+    </button>
+  </span>
+}

@@ -1,0 +1,64 @@
+import test_tabs { BrowserTab, css, open_tab }
+
+with test_tabs
+
+// Opens the page with these icons in the tray. Their names are separated by spaces.
+pub fn open_with(names: Str) -> BrowserTab {
+  tab = open_tab("/")
+  tab.click("Empty the tray")
+  for name in names.words() { tab.click("Pick {name}") }
+
+  tab
+}
+
+pub fn picked(tab: BrowserTab) -> Text { tab.texts(css(".pick")).join(" ") }
+
+test "icons join the tray in the order they're picked, and leave by either button" {
+  tab = open_with("sun home moon")
+  expect picked(tab) == "sun home moon" and tab.attribute("Pick sun", "aria-pressed") == "true"
+  tab.click("Pick home")
+  tab.click("Remove sun")
+  expect picked(tab) == "moon" and tab.attribute("Pick sun", "aria-pressed") == "false"
+}
+
+test "the preview draws the picks at the chosen size, which a reload keeps" {
+  tab = open_with("minus")
+  expect tab.bounding_box(css(".on-light svg")).width == 16.0
+  tab.click("24 px")
+  tab.reload()
+  expect tab.bounding_box(css(".on-dark svg")).width == 24.0
+  expect tab.attribute(css(".on-dark path"), "d") == "M5 12L19 12"
+}
+
+test "a pick can be dragged to another place" {
+  tab = open_with("sun home moon")
+  tab.drag(css(".pick", text: "moon"), css(".picks li", text: "sun"))
+  expect picked(tab) == "moon sun home"
+}
+
+test "emptying the tray can be undone and redone, and it stays empty after a reload" {
+  tab = open_with("sun moon")
+  tab.click("Empty the tray")
+  tab.click("Undo")
+  expect picked(tab) == "sun moon"
+  tab.click("Redo")
+  tab.reload()
+  expect picked(tab) == ""
+  tab.click("Load a sample toolbar")
+  expect tab.count(css(".pick")) == 8
+}
+
+test "two tabs share a tray, and Undo can't erase the other's pick" {
+  first = open_with("sun")
+  second = open_tab("/")
+  second.click("Pick moon")
+  expect picked(first) == "sun moon" and first.is_disabled("Undo")
+  first.click("Pick home")
+  expect picked(second) == "sun moon home"
+}
+
+test "a saved name that the catalog lacks is passed over" {
+  tab = open_tab("/")
+  tab.store(:local, "tray", `{"names":["moon","comet","sun"]}`)
+  expect picked(tab) == "moon sun"
+}
