@@ -2,6 +2,7 @@
 import json { Json }
 import storage
 import extra/undo
+import ../rules/clashes { find_clashes, rival_of }
 import ../rules/likeness { Strictness, shrink }
 import ../rules/pixels { ToolbarSize }
 import ../rules/tray { Tray }
@@ -23,10 +24,17 @@ live saved = storage.slot("tray", Tray(sample), on.outside_change: @history.clea
 live settings = storage.slot("settings", Settings {})
 
 pub live size = @settings.value.size
+pub live strictness = @settings.value.strictness
 pub live thumbnails = finder.all_icons.map(icon => shrink(icon, @size))
 pub live picks = @saved.value.picks(@thumbnails)
+pub live warnings = find_clashes(@picks, @strictness)
 pub live can_undo = @history.can_undo()
 pub live can_redo = @history.can_redo()
+
+live rivals = Map.of(@thumbnails, entry => (entry.icon.name, rival_of(entry, @picks, @strictness)))
+
+// Returns a pick that this icon looks like.
+pub fn rival(name: Text) -> Text? { @rivals.get(name) else none }
 
 pub fn is_picked(name: Text) -> Bool { @saved.value.names.has(name) }
 
@@ -51,6 +59,8 @@ pub fn step_forward() {
 }
 
 pub fn set_size(chosen: ToolbarSize) { @settings.change(it => it.size = chosen) }
+
+pub fn set_strictness(chosen: Strictness) { @settings.change(it => it.strictness = chosen) }
 
 fn change(make_change: fn(edit Tray)) {
   @saved.read_again()

@@ -57,16 +57,26 @@ view SearchField() {
 
 view Tile(icon: Icon) {
   live is_picked = toolbar.is_picked(icon.name)
+  live rival = toolbar.rival(icon.name)
 
   <button
     class="plain tile"
     aria-label="Pick {icon.name}"
     aria-pressed={@is_picked}
-    data-tip={icon.keywords().join(", ")}
+    data-tip={
+      if @rival is some(rival) {
+        "Looks like {rival} in your tray"
+      } else {
+        icon.keywords().join(", ")
+      }
+    }
     on.click={if @is_picked { toolbar.remove(icon.name) } else { toolbar.add(icon.name) }}
   >
     <Glyph icon={icon} size={36}/>
     <span class="name">{icon.name}</span>
     if @is_picked { <icons.Icon class="corner" name={icons.check}/> }
+    if @rival is not none {
+      <icons.Icon class="corner risk" name={icons.equal_approximately}/>
+    }
   </button>
 }

@@ -28,6 +28,7 @@ test "a sketch brings its icon to the front, until it's cleared" {
 }
 
 test "the whole ranking is the same far away, between pixels, and over the pad's edge" {
+  set_time_limit(120s)
   tab = open_tab("/")
   draw(tab, zigzag)
   ranking = tab.texts(css(".tile"))

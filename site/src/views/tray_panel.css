@@ -32,6 +32,11 @@ h2 { flex: 1 }
   background: var(--sheet);
 }
 
+.picks > :global(li:has(.clashing)) {
+  border-color: color-mix(in srgb, var(--orange) 35%, transparent);
+  background: var(--orange-wash);
+}
+
 .pick { display: flex; align-items: center; gap: 0.3rem; font-size: 0.75rem; white-space: nowrap }
 
 .pick button {

@@ -5,6 +5,7 @@ import ../state/toolbar
 import ./glyph { Glyph }
 import ./preview { Preview }
 import ./tool_button { ToolButton }
+import ./warnings { Warnings }
 
 pub view TrayPanel() {
   <aside id="tray" aria-label="Tray" tabindex="-1">
@@ -39,6 +40,7 @@ pub view TrayPanel() {
     } else {
       <Preview/>
       <Picks/>
+      <Warnings/>
     }
   </aside>
 }
@@ -60,7 +62,7 @@ view Picks() {
 }
 
 view Pick(icon: Icon) {
-  <span class="pick">
+  <span class="pick" class.clashing={toolbar.rival(icon.name) is not none}>
     <Glyph icon={icon} size={18}/>
     {icon.name}
     <button class="plain" aria-label="Remove {icon.name}" on.click={toolbar.remove(icon.name)}>

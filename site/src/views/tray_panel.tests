@@ -1,17 +1,7 @@
-import test_tabs { BrowserTab, css, open_tab }
+import test_tabs { css, open_tab }
+import ./helpers { open_with, picked }
 
 with test_tabs
-
-// Opens the page with these icons in the tray. Their names are separated by spaces.
-pub fn open_with(names: Str) -> BrowserTab {
-  tab = open_tab("/")
-  tab.click("Empty the tray")
-  for name in names.words() { tab.click("Pick {name}") }
-
-  tab
-}
-
-pub fn picked(tab: BrowserTab) -> Text { tab.texts(css(".pick")).join(" ") }
 
 test "icons join the tray in the order they're picked, and leave by either button" {
   tab = open_with("sun home moon")

@@ -1,0 +1,76 @@
+import icons
+import ../rules/clashes { Clash }
+import ../rules/likeness { Strictness }
+import ../state/toolbar
+import ./pixel_loupe { PixelLoupe }
+
+// A large tray can have thousands of clashes, so their cards are drawn a few at a time.
+const cards_at_a_time = 6
+
+pub view Warnings() {
+  var shown = cards_at_a_time
+
+  <section aria-label="Look-alikes">
+    <Verdict/>
+    if not toolbar.warnings.is_empty() {
+      <p class="note">
+        "Gray pixels are in both icons. " <b>"Orange"</b> " ones are all that tell them apart."
+      </p>
+    }
+    for clash in toolbar.warnings[..min(@shown, toolbar.warnings.size)]
+        key (clash.first, clash.second) {
+      <Card clash={clash}/>
+    }
+    if toolbar.warnings.size > @shown {
+      <button on.click={@shown += cards_at_a_time}>"Show more pairs"</button>
+    }
+  </section>
+}
+
+view Verdict() {
+  live count = toolbar.warnings.size
+
+  <div class="verdict" class.is-clear={@count == 0}>
+    <icons.Icon
+      class="sign"
+      name={if @count == 0 { icons.circle_check } else { icons.triangle_alert }}
+    />
+    <div>
+      <p role="status">
+        if @count == 0 {
+          "No look-alikes"
+        } else {
+          "{@count.with_noun("pair looks", "pairs look")} alike"
+        }
+        " at {toolbar.size.pixels} px"
+      </p>
+      <select
+        aria-label="Strictness"
+        value={toolbar.strictness}
+        on.change={toolbar.set_strictness(value)}
+      >
+        for level in Strictness.all {
+          <option value={level.name}>"{level.label}: from {level.limit}% alike"</option>
+        }
+      </select>
+    </div>
+  </div>
+}
+
+view Card(clash: Clash) {
+  <article class="clash">
+    <Side place={clash.first} other_place={clash.second}/>
+    <p class="percent"><b>"{clash.percent}%"</b> " alike"</p>
+    <Side place={clash.second} other_place={clash.first}/>
+  </article>
+}
+
+view Side(place: Int, other_place: Int) {
+  pick = toolbar.picks.get(place) else return
+  other = toolbar.picks.get(other_place) else return
+
+  <div class="half">
+    <PixelLoupe thumbnail={pick} other={other} side={toolbar.size.pixels}/>
+    <h3>{pick.icon.name}</h3>
+  </div>
+}
