@@ -1,3 +1,4 @@
+import widgets/toasts
 import widgets/tooltips
 import ./views/facets { Facets }
 import ./views/gallery { Gallery }
@@ -16,6 +17,7 @@ view Page() {
     </div>
     <Gallery/>
     <TrayPanel/>
+    <toasts.ToastList/>
     <tooltips.Tooltips/>
   </main>
 }

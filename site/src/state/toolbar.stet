@@ -2,6 +2,7 @@
 import json { Json }
 import storage
 import extra/undo
+import ../rules/alternatives { untangled }
 import ../rules/clashes { find_clashes, rival_of }
 import ../rules/likeness { Strictness, shrink }
 import ../rules/pixels { ToolbarSize }
@@ -43,6 +44,20 @@ pub fn add(name: Text) { change(it => it.add(name)) }
 pub fn remove(name: Text) { change(it => it.remove(name)) }
 
 pub fn move(name: Text, next: Text?) { change(it => it.move(name, next)) }
+
+pub fn swap(outgoing: Text, incoming: Text) { change(it => it.swap(outgoing, incoming)) }
+
+// Swaps out every look-alike that has an alternative, as one step, and returns how many that was.
+pub fn untangle() -> Int {
+  names = untangled(@thumbnails, @picks, @strictness).map(pick => pick.icon.name)
+  var swapped = 0
+  for place, pick in @picks {
+    if names[place] != pick.icon.name { swapped += 1 }
+  }
+
+  save(Tray(names))
+  swapped
+}
 
 pub fn clear() { save(Tray()) }
 

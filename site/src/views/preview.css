@@ -1,5 +1,4 @@
 .bars {
-  flex: none;
   border: 1px solid var(--rule);
   border-radius: 0.7rem;
   box-shadow: 0 6px 16px -10px rgb(0 0 0 / 0.35);

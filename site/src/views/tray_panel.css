@@ -1,6 +1,7 @@
 aside {
-  display: flex;
-  flex-direction: column;
+  display: grid;
+  grid-template-columns: minmax(0, 1fr);
+  grid-auto-rows: max-content;
   gap: 0.9rem;
   padding: 0 1.25rem 1.5rem;
   border-left: 1px solid var(--rule);

@@ -2,6 +2,7 @@ import icons
 import ../rules/clashes { Clash }
 import ../rules/likeness { Strictness }
 import ../state/toolbar
+import ./offers { FixAll, Offers }
 import ./pixel_loupe { PixelLoupe }
 
 // A large tray can have thousands of clashes, so their cards are drawn a few at a time.
@@ -54,6 +55,7 @@ view Verdict() {
         }
       </select>
     </div>
+    if @count > 0 { <FixAll/> }
   </div>
 }
 
@@ -72,5 +74,6 @@ view Side(place: Int, other_place: Int) {
   <div class="half">
     <PixelLoupe thumbnail={pick} other={other} side={toolbar.size.pixels}/>
     <h3>{pick.icon.name}</h3>
+    <Offers original={pick.icon}/>
   </div>
 }

@@ -1,0 +1,16 @@
+p { margin: 0; color: var(--muted-foreground); font-size: 0.72rem; line-height: 1.25 }
+.offers { display: flex; flex-wrap: wrap; justify-content: center; gap: 0.25rem }
+
+.offer {
+  position: relative;
+  display: grid;
+  place-content: center;
+  width: 2.2rem;
+  height: 2.2rem;
+  border: 1px solid var(--rule);
+  border-radius: 0.5rem;
+}
+
+.offer:hover, .offer:focus-visible { border-color: var(--green); background: var(--green-wash); color: var(--green) }
+.fix { background: var(--orange); color: var(--sheet) }
+.fix:hover { filter: brightness(1.1) }

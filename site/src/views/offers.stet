@@ -1,0 +1,61 @@
+import icons
+import widgets/toasts
+import ../catalog/icon { Icon }
+import ../rules/alternatives { alternatives, shared_keywords }
+import ../state/toolbar
+import ./glyph { Glyph }
+
+const offers_shown = 4
+
+// The best few alternatives for one pick, each of which swaps in at a click.
+pub view Offers(original: Icon) {
+  live offers = match toolbar.picks.find_where(pick => pick.icon.name == original.name) {
+    some(place) => alternatives(toolbar.thumbnails, toolbar.picks, place, toolbar.strictness)
+    none => []
+  }
+
+  if @offers.is_empty() {
+    <p class="none">"Nothing with this meaning stands apart from the tray."</p>
+  } else {
+    <p>"Swap it for"</p>
+    <div class="offers">
+      for offer in @offers[..min(@offers.size, offers_shown)] key offer.icon.name {
+        <Offer original={original} icon={offer.icon}/>
+      }
+    </div>
+  }
+}
+
+view Offer(original: Icon, icon: Icon) {
+  <button
+    class="plain offer"
+    aria-label="Swap {original.name} for {icon.name}"
+    data-tip="{icon.name} · {shared_keywords(original, icon).join(", ")}"
+    on.click={toolbar.swap(original.name, icon.name)}
+  >
+    <Glyph icon={icon} size={22}/>
+    <span class="sr-only">{icon.name}</span>
+  </button>
+}
+
+pub view FixAll() {
+  fn fix_all() {
+    swapped = toolbar.untangle()
+    left = toolbar.warnings.size
+    done = "Swapped {swapped.with_noun("icon", "icons")}."
+    if left == 0 {
+      toasts.show(done, kind: :success)
+    } else if swapped == 0 {
+      toasts.show("No swap would help. Try a larger size, or fewer icons.", kind: :warning)
+    } else {
+      toasts.show(
+        "{done} {left.with_noun("pair still looks", "pairs still look")} alike.",
+        kind: :warning,
+      )
+    }
+  }
+
+  <button class="small fix" on.click={fix_all()}>
+    <icons.Icon name={icons.wand_sparkles}/>"Fix all"
+  </button>
+}

@@ -1,0 +1,55 @@
+import test_tabs { BrowserTab, css, open_tab }
+import ./helpers { open_with, picked }
+
+with test_tabs
+
+fn first_offers(tab: BrowserTab) -> List<Text> {
+  tab.texts(css(".clash:first-of-type .half:first-child .offer"))
+}
+
+test "an alternative takes its icon's place, ends the clash, and can be undone" {
+  tab = open_with("home file-plus file-minus")
+  expect first_offers(tab) == ["file-plus-badge", "file-plus-solid", "plus", "circle-plus"]
+  expect tab.attribute("Swap file-plus for plus", "data-tip") == "plus · add, new, create"
+  tab.click("Swap file-plus for file-plus-badge")
+  expect picked(tab) == "home file-plus-badge file-minus" and tab.count(css(".clash")) == 0
+  tab.click("Undo")
+  expect picked(tab) == "home file-plus file-minus" and tab.count(css(".clash")) == 1
+}
+
+test "an offer is withdrawn once a new pick would clash with it" {
+  tab = open_with("file-plus file-minus")
+  expect first_offers(tab).has("circle-plus")
+  tab.click("Pick circle-minus")
+  expect first_offers(tab) == ["file-plus-badge", "file-plus-solid", "plus", "square-plus"]
+}
+
+test "a double click swaps just one icon" {
+  tab = open_tab("/")
+  tab.double_click("Swap cloud-up for cloud-up-badge")
+  expect tab.count(css(".clash")) == 2
+}
+
+test "Fix all clears the sample's clashes in one step" {
+  tab = open_tab("/")
+  before = picked(tab)
+  tab.click("Fix all")
+  expect tab.is_visible("Swapped 3 icons.") and tab.count(css(".clash")) == 0
+  expect picked(tab)
+    == "file-plus file-minus-badge folder cloud-up cloud-down-badge magnifier circle-info clock-solid"
+  tab.click("Undo")
+  expect picked(tab) == before
+}
+
+test "Fix all says how many pairs it couldn't help" {
+  // Everything that could stand in for the square or the sidebar is in the tray already.
+  tab = open_with("file-plus file-minus square square-solid sidebar sidebar-solid grid grid-solid")
+  tab.click("12 px")
+  tab.type("Strictness", "Strict: from 70% alike")
+  tab.click("Fix all")
+  expect tab.texts(css(".clash h3")) == ["square-solid", "sidebar-solid", "square", "sidebar"]
+  expect tab.is_visible("Swapped 1 icon. 2 pairs still look alike.")
+  expect tab.count(css(".clash .none")) == 4
+  tab.click("Fix all")
+  expect tab.is_visible("No swap would help. Try a larger size, or fewer icons.")
+}
