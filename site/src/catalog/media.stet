@@ -39,7 +39,7 @@ pub const bases: List<Base> = [
   },
   Base {
     name: "headphones",
-    keywords: "music sound support",
+    keywords: "music sound listen",
     body: "box 3,14 8,21; box 16,14 21,21",
     extras: "3,16 3,12 ~180 21,12 21,16",
   },
@@ -82,7 +82,7 @@ pub const bases: List<Base> = [
   },
   Base {
     name: "sun",
-    keywords: "light brightness weather",
+    keywords: "light brightness day",
     body: "circle 12,12 4",
     extras: "12,2 12,4; 12,20 12,22; 2,12 4,12; 20,12 22,12; "
       + "5,5 6.3,6.3; 17.7,17.7 19,19; 5,19 6.3,17.7; 17.7,6.3 19,5",
@@ -91,7 +91,7 @@ pub const bases: List<Base> = [
   Base { name: "drop", keywords: "color water ink", body: "12,2.5 17.7,10.7 ~250 6.3,10.7 z" },
   Base {
     name: "layers",
-    keywords: "layers stack arrange",
+    keywords: "layers stack depth",
     body: "12,3 22,8.5 12,14 2,8.5 z",
     extras: "2,15 12,20.5 22,15",
   },
@@ -109,7 +109,7 @@ pub const bases: List<Base> = [
   },
   Base {
     name: "pie",
-    keywords: "chart analytics report",
+    keywords: "chart analytics portion",
     body: "circle 12,12 10",
     details: "12,2 12,12 22,12",
   },

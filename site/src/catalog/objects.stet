@@ -117,7 +117,7 @@ pub const bases: List<Base> = [
   },
   Base {
     name: "archive",
-    keywords: "archive storage keep",
+    keywords: "archive storage backup",
     body: "soft 4,9 4,21 20,21 20,9; 20,9 4,9",
     details: "10,13.5 14,13.5",
     extras: "2,3.5 22,3.5 22,9 2,9 z",
@@ -149,7 +149,7 @@ pub const bases: List<Base> = [
   },
   Base {
     name: "frown",
-    keywords: "emoji sad dislike",
+    keywords: "sad dislike unhappy",
     body: "circle 12,12 10",
     details: "8.7,9.3; 15.3,9.3; 8,16.3 ~100 16,16.3",
   },
@@ -187,7 +187,7 @@ pub const bases: List<Base> = [
   },
   Base {
     name: "clock",
-    keywords: "time history schedule wait",
+    keywords: "time recent schedule wait",
     body: "circle 12,12 10",
     details: "12,6.5 12,12 16,14",
   },
@@ -254,7 +254,7 @@ pub const bases: List<Base> = [
   },
   Base {
     name: "wallet",
-    keywords: "payment money account",
+    keywords: "payment money balance",
     body: "box 3,7 21,21",
     details: "circle 16.3,14 0.5",
     extras: "soft 3,10 3,3 18,3 18,7",

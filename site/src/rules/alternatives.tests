@@ -42,3 +42,17 @@ test "untangling keeps the earlier icon, and doesn't swap in two that look alike
 test "untangling swaps the earlier icon if it has to, and leaves a pair that it can't help" {
   expect repaired("plus", "file-plus file-minus lock unlock") == "plus file-minus lock unlock"
 }
+
+test "an icon's opposite is never offered in its place" {
+  (original, opposite) = each(
+    ("smile", "frown"),
+    ("lock", "unlock"),
+    ("undo", "redo"),
+    ("plus", "minus"),
+    ("check", "x"),
+    ("export", "import"),
+    ("sun", "moon"),
+    ("play", "pause"),
+  )
+  expect offered(opposite, original) == "" and offered(original, opposite) == ""
+}
