@@ -1,11 +1,14 @@
 import widgets/toasts
 import widgets/tooltips
+import ./views/export_dialog { ExportDialog }
 import ./views/facets { Facets }
 import ./views/gallery { Gallery }
 import ./views/sketch_pad { SketchPad }
 import ./views/tray_panel { TrayPanel }
 
 view Page() {
+  var is_exporting = false
+
   <main>
     <div class="sidebar">
       <header>
@@ -16,7 +19,8 @@ view Page() {
       <Facets/>
     </div>
     <Gallery/>
-    <TrayPanel/>
+    <TrayPanel on.export={@is_exporting = true}/>
+    if @is_exporting { <ExportDialog on.close={@is_exporting = false}/> }
     <toasts.ToastList/>
     <tooltips.Tooltips/>
   </main>

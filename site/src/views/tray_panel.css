@@ -22,6 +22,7 @@ header {
 }
 
 h2 { flex: 1 }
+.primary { margin-left: 0.5rem }
 
 .picks { gap: 0.3rem }
 

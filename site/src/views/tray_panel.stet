@@ -7,7 +7,7 @@ import ./preview { Preview }
 import ./tool_button { ToolButton }
 import ./warnings { Warnings }
 
-pub view TrayPanel() {
+pub view TrayPanel(on.export) {
   <aside id="tray" aria-label="Tray" tabindex="-1">
     <header>
       <h2>"Tray · {toolbar.picks.size.with_noun("icon", "icons")}"</h2>
@@ -29,6 +29,7 @@ pub view TrayPanel() {
         disabled={toolbar.picks.is_empty()}
         on.click={toolbar.clear()}
       />
+      <button class="primary" disabled={toolbar.picks.is_empty()} on.click={on.export()}>"Export SVG"</button>
     </header>
     if toolbar.picks.is_empty() {
       <div class="empty">

@@ -1,0 +1,55 @@
+import browser
+import icons
+import extra/code_view
+import widgets/dialog
+import widgets/tabs
+import ../rules/export { Format, svg_text }
+import ../state/toolbar
+import ./glyph { Glyph }
+import ./tool_button { ToolButton }
+
+table advice(format: Format) -> Str {
+  :strip  => "The icons side by side, each in a named group, to paste into a drawing program."
+  :sprite => `Put this in a web page, and draw an icon with <svg><use href="#icon-NAME"/></svg>.`
+}
+
+pub view ExportDialog(on.close) {
+  var format = Format.strip
+  live text = svg_text(toolbar.picks, @format)
+  live file_name = "icons-{@format.name}.svg"
+
+  <dialog.Dialog class="export" aria-label="Export the tray" on.close={on.close()}>
+    <div class="content">
+      <header>
+        <h2>"Export {toolbar.picks.size.with_noun("icon", "icons")}"</h2>
+        <ToolButton label="Close" icon={icons.x} on.click={on.close()}/>
+      </header>
+      <div class="lineup">
+        for pick in toolbar.picks key pick.icon.name { <Glyph icon={pick.icon} size={24}/> }
+      </div>
+      if not toolbar.warnings.is_empty() {
+        <p class="caution">
+          "{toolbar.warnings.size.with_noun("pair still looks", "pairs still look")} alike at {toolbar.size.pixels} px."
+        </p>
+      }
+      <tabs.Tabs
+        id="formats"
+        aria-label="Format"
+        items={Format.all}
+        selected={@format}
+        on.select={@format = value}
+      >
+        view label(choice) { {choice.label} }
+      </tabs.Tabs>
+      <tabs.Panel id="formats">
+        <p class="advice">{advice(@format)}</p>
+        <code_view.Code text={@text} language="xml" title={@file_name}/>
+      </tabs.Panel>
+      <footer>
+        <button class="primary" autofocus on.click={Files.download(File([@text], @file_name))}>
+          <icons.Icon name={icons.download}/>"Download"
+        </button>
+      </footer>
+    </div>
+  </dialog.Dialog>
+}
