@@ -12,3 +12,5 @@ main { display: grid; grid-template-columns: auto minmax(0, 1fr) 27rem; height: 
 
 header { display: flex; align-items: center; gap: 0.7rem }
 h1 { max-width: 7.2em; margin: 0; font-size: 1.15rem; line-height: 1.12; letter-spacing: -0.02em }
+details { font-size: 0.8rem }
+summary { color: var(--muted-foreground); font-weight: 400 }

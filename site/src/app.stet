@@ -1,27 +1,58 @@
+import widgets/shortcuts { Command }
 import widgets/toasts
 import widgets/tooltips
+import ./state/toolbar
 import ./views/export_dialog { ExportDialog }
 import ./views/facets { Facets }
 import ./views/gallery { Gallery }
 import ./views/sketch_pad { SketchPad }
 import ./views/tray_panel { TrayPanel }
 
+type Shortcut = search | tray | export | undo | redo
+
+const commands = [
+  Command { id: Shortcut.search, label: "Search", keys: "/" },
+  Command { id: Shortcut.tray, label: "Go to the tray", keys: "t" },
+  Command { id: Shortcut.export, label: "Export", keys: "e" },
+  Command { id: Shortcut.undo, label: "Undo in the tray", keys: "mod+z" },
+  Command { id: Shortcut.redo, label: "Redo", keys: "mod+shift+z" },
+]
+
 view Page() {
   var is_exporting = false
+  var listener = shortcuts.Listener()
 
-  <main>
-    <div class="sidebar">
-      <header>
-        <img src="/favicon.svg" alt="" width="36" height="36"/>
-        <h1>"Icons That Stay Distinct"</h1>
-      </header>
-      <SketchPad/>
-      <Facets/>
-    </div>
+  fn run(shortcut: Shortcut) {
+    match shortcut {
+      :search => Window.focus("search")
+      :tray => Window.focus("tray")
+      :export => @is_exporting = not toolbar.picks.is_empty()
+      :undo => toolbar.step_back()
+      :redo => toolbar.step_forward()
+    }
+  }
+
+  <main on.keydown={if @listener.press(event, commands) is some(shortcut) { run(shortcut) }}>
+    <Sidebar/>
     <Gallery/>
-    <TrayPanel on.export={@is_exporting = true}/>
+    <TrayPanel on.export={run(:export)}/>
     if @is_exporting { <ExportDialog on.close={@is_exporting = false}/> }
     <toasts.ToastList/>
     <tooltips.Tooltips/>
   </main>
+}
+
+view Sidebar() {
+  <div class="sidebar">
+    <header>
+      <img src="/favicon.svg" alt="" width="36" height="36"/>
+      <h1>"Icons That Stay Distinct"</h1>
+    </header>
+    <SketchPad/>
+    <Facets/>
+    <details>
+      <summary>"Keyboard shortcuts"</summary>
+      <shortcuts.Sheet commands={commands}/>
+    </details>
+  </div>
 }
