@@ -1,3 +1,4 @@
+import icons
 import widgets/shortcuts { Command }
 import widgets/toasts
 import widgets/tooltips
@@ -35,6 +36,7 @@ view Page() {
   <main on.keydown={if @listener.press(event, commands) is some(shortcut) { run(shortcut) }}>
     <Sidebar/>
     <Gallery/>
+    <WayToTray/>
     <TrayPanel on.export={run(:export)}/>
     if @is_exporting { <ExportDialog on.close={@is_exporting = false}/> }
     <toasts.ToastList/>
@@ -55,4 +57,14 @@ view Sidebar() {
       <shortcuts.Sheet commands={commands}/>
     </details>
   </div>
+}
+
+view WayToTray() {
+  <button class="primary to-tray" on.click={Window.scroll_to("tray")}>
+    <icons.Icon name={icons.arrow_down}/>
+    <span>
+      "Tray: {toolbar.picks.size.with_noun("icon", "icons")}, "
+      "{toolbar.warnings.size.with_noun("pair", "pairs")} alike"
+    </span>
+  </button>
 }

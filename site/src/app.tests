@@ -26,6 +26,15 @@ test "E opens no export for an empty tray, or while a search is typed" {
   expect tab.count(css("dialog")) == 0 and tab.value("Search") == "tree"
 }
 
+test "the page fits a phone, where a bar sums up the tray and leads to it" {
+  tab = open_tab("/")
+  tab.resize(360, 740)
+  expect not tab.overflows_horizontally(css("html"))
+  expect tab.bounding_box(css(".to-tray")).y < 740.0
+  tab.click("Tray: 8 icons, 3 pairs alike")
+  expect tab.bounding_box(css("#tray")).y < 100.0
+}
+
 test "the page survives being used at random" {
   set_time_limit(180s)
   open_tab("/").run_random_steps(40)

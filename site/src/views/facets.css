@@ -10,3 +10,10 @@ input { margin: 0 }
   font-size: 0.78rem;
   font-variant-numeric: tabular-nums;
 }
+
+/* On a phone the facets are one row of chips, which scrolls sideways. */
+@media (width < 40rem) {
+  .facets { display: flex; margin-inline: -1.25rem; padding-inline: 1.25rem; overflow-x: auto }
+  fieldset { display: flex; flex: none; flex-flow: row nowrap; gap: 0.3rem }
+  label { padding: 0.35rem 0.6rem; border: 1px solid var(--rule); border-radius: 0.5rem; background: var(--sheet) }
+}

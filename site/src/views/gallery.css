@@ -43,3 +43,7 @@ ul {
 .corner { position: absolute; top: 0.35rem; right: 0.35rem; width: 0.85rem; height: 0.85rem; stroke-width: 3 }
 .risk { right: auto; left: 0.35rem; color: var(--orange) }
 .name { color: var(--muted-foreground); font-size: 0.7rem; line-height: 1.15; text-align: center; white-space: normal }
+
+@media (width < 62rem) {
+  .gallery { min-height: 70dvh; contain: size }
+}

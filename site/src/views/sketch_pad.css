@@ -31,3 +31,7 @@ h2 { flex: 1 }
 
 .doodles { display: flex; align-items: center; gap: 0.3rem; margin: 0; color: var(--muted-foreground); font-size: 0.8rem; white-space: nowrap }
 .doodles button { flex: 1; padding-inline: 0.4rem }
+
+@media (width < 40rem) {
+  #pad { height: 200px }
+}
