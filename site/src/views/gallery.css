@@ -4,8 +4,8 @@ header {
   display: flex;
   flex-wrap: wrap;
   align-items: center;
-  gap: 0.4rem 1rem;
-  padding: 1rem;
+  gap: 0.7rem 1rem;
+  padding: 1rem 1rem 0.75rem;
   border-bottom: 1px solid var(--rule);
 }
 
@@ -13,6 +13,15 @@ header {
 .lens { position: absolute; top: 50%; left: 0.8rem; translate: 0 -50%; color: var(--muted-foreground); pointer-events: none }
 .field { width: 100%; height: 2.6rem; padding-left: 2.3rem }
 .found { margin: 0; color: var(--muted-foreground); font-variant-numeric: tabular-nums }
+.legend { flex-basis: 100%; margin: 0; color: var(--muted-foreground); font-size: 0.8rem }
+.legend :global(svg) { display: inline; color: var(--orange); stroke-width: 3; vertical-align: middle }
+
+/* The suggestions are one row, since a list would cover the best results. */
+.search :global(.completions [role="listbox"]) {
+  grid-auto-flow: column;
+  justify-content: start;
+  white-space: nowrap;
+}
 
 #results { flex: 1; padding: 0.75rem; overflow-y: auto; overflow-anchor: none }
 

@@ -20,6 +20,11 @@ pub view Gallery() {
         {finder.results.size.with_noun("icon", "icons")}
         if finder.is_ranked_by_shape { ", closest to your sketch first" }
       </p>
+      <p class="legend">
+        "Click an icon to add it to your tray. "
+        <icons.Icon name={icons.equal_approximately}/>
+        " marks a look-alike of one that's there."
+      </p>
     </header>
     <div id="results">
       if finder.results.is_empty() {
@@ -45,6 +50,8 @@ view SearchField() {
       class="field"
       aria-label="Search"
       placeholder="Search by meaning: delete, new file, upload…"
+      no_options=""
+      popup_class="completions"
       text={finder.query}
       options={@completions[..min(@completions.size, 5)]}
       on.input={finder.search_for(value)}

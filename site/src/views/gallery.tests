@@ -8,6 +8,9 @@ test "a word finds icons by what they mean" {
   tab.type("Search", "settings")
   expect tab.texts(css(".tile")) == ["gear", "wrench", "sliders", "gear-solid", "wrench-solid"]
   expect tab.texts(css(".found")) == ["5 icons"]
+
+  // A whole word has no completions, and an empty list mustn't say that nothing matches.
+  expect not tab.is_visible(css(".completions"))
 }
 
 test "facets narrow the results, and count what each would show" {
@@ -24,6 +27,7 @@ test "facets narrow the results, and count what each would show" {
 test "a half-typed word can be finished from the list" {
   tab = open_tab("/")
   tab.type("Search", "pref")
+  expect tab.is_visible(css(".completions"))
   tab.click(css("[role=option]", text: "preferences"))
   expect tab.value("Search") == "preferences"
 }
