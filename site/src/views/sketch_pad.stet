@@ -85,6 +85,8 @@ view Paper() {
     on.pointerdown={begin(event)}
     on.pointermove={extend(event)}
     on.pointerup={end(event, is_kept: true)}
+    // A menu that opened in the middle of a stroke would swallow the pointer's lift.
+    on.contextmenu={event.prevent_default()}
     on.pointercancel={end(event, is_kept: false)}
   >
     <path d={trail(finder.dots + @stroke)}/>

@@ -67,10 +67,11 @@ test "undo takes back one stroke at a time" {
   expect tab.is_disabled("Undo stroke")
 }
 
-test "a tap ranks nothing, and hovering draws nothing" {
+test "a tap ranks nothing, and hovering or a right click draws nothing" {
   tab = open_tab("/")
   draw(tab, [(50.0, 50.0)])
   tab.point_at(pad, 90.0, 90.0)
+  tab.right_click(pad)
   expect ink(tab) == "M50 50h0" and tab.texts(css(".found")) == ["398 icons"]
 }
 
