@@ -15,7 +15,6 @@ fn attributes(svg: Str, tag: Str, name: Str) -> List<Text> {
 }
 
 test "any picks read back by name and in order" (choices: List<u16>, format: Format) {
-  set_time_limit(120s)
   icons = catalog.build()
   picks =
     choices.map(choice => Thumbnail { icon: icons[Int(choice) % icons.size], ink: [], glance: [] })

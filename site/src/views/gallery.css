@@ -1,4 +1,10 @@
-.gallery { display: flex; flex-direction: column; min-width: 0; min-height: 0; background: var(--sheet) }
+.gallery {
+  display: flex;
+  flex-direction: column;
+  min-width: 0;
+  min-height: 0;
+  background: var(--sheet);
+}
 
 header {
   display: flex;
@@ -10,11 +16,26 @@ header {
 }
 
 .search { position: relative; flex: 1 1 16rem }
-.lens { position: absolute; top: 50%; left: 0.8rem; translate: 0 -50%; color: var(--muted-foreground); pointer-events: none }
+
+.lens {
+  position: absolute;
+  top: 50%;
+  left: 0.8rem;
+  translate: 0 -50%;
+  color: var(--muted-foreground);
+  pointer-events: none;
+}
+
 .field { width: 100%; height: 2.6rem; padding-left: 2.3rem }
 .found { margin: 0; color: var(--muted-foreground); font-variant-numeric: tabular-nums }
 .legend { flex-basis: 100%; margin: 0; color: var(--muted-foreground); font-size: 0.8rem }
-.legend :global(svg) { display: inline; color: var(--orange); stroke-width: 3; vertical-align: middle }
+
+.legend :global(svg) {
+  display: inline;
+  color: var(--orange);
+  stroke-width: 3;
+  vertical-align: middle;
+}
 
 /* The suggestions are one row, since a list would cover the best results. */
 .search :global(.completions [role="listbox"]) {
@@ -49,9 +70,25 @@ ul {
 
 .tile:hover { background: var(--paper) }
 .tile[aria-pressed="true"] { background: var(--blue-wash); color: var(--blue) }
-.corner { position: absolute; top: 0.35rem; right: 0.35rem; width: 0.85rem; height: 0.85rem; stroke-width: 3 }
+
+.corner {
+  position: absolute;
+  top: 0.35rem;
+  right: 0.35rem;
+  width: 0.85rem;
+  height: 0.85rem;
+  stroke-width: 3;
+}
+
 .risk { right: auto; left: 0.35rem; color: var(--orange) }
-.name { color: var(--muted-foreground); font-size: 0.7rem; line-height: 1.15; text-align: center; white-space: normal }
+
+.name {
+  color: var(--muted-foreground);
+  font-size: 0.7rem;
+  line-height: 1.15;
+  text-align: center;
+  white-space: normal;
+}
 
 @media (width < 62rem) {
   .gallery { min-height: 70dvh; contain: size }

@@ -11,6 +11,11 @@ p { margin: 0; color: var(--muted-foreground); font-size: 0.72rem; line-height: 
   border-radius: 0.5rem;
 }
 
-.offer:hover, .offer:focus-visible { border-color: var(--green); background: var(--green-wash); color: var(--green) }
+.offer:hover, .offer:focus-visible {
+  border-color: var(--green);
+  background: var(--green-wash);
+  color: var(--green);
+}
+
 .fix { background: var(--orange); color: var(--sheet) }
 .fix:hover { filter: brightness(1.1) }

@@ -12,7 +12,14 @@ h2 { flex: 1 }
 }
 
 #pad { display: block; width: 100%; height: 230px; cursor: crosshair; touch-action: none }
-#pad path { fill: none; stroke: var(--blue); stroke-width: 6; stroke-linecap: round; stroke-linejoin: round }
+
+#pad path {
+  fill: none;
+  stroke: var(--blue);
+  stroke-width: 6;
+  stroke-linecap: round;
+  stroke-linejoin: round;
+}
 
 .hint {
   position: absolute;
@@ -29,7 +36,16 @@ h2 { flex: 1 }
   pointer-events: none;
 }
 
-.doodles { display: flex; align-items: center; gap: 0.3rem; margin: 0; color: var(--muted-foreground); font-size: 0.8rem; white-space: nowrap }
+.doodles {
+  display: flex;
+  align-items: center;
+  gap: 0.3rem;
+  margin: 0;
+  color: var(--muted-foreground);
+  font-size: 0.8rem;
+  white-space: nowrap;
+}
+
 .doodles button { flex: 1; padding-inline: 0.4rem }
 
 @media (width < 40rem) {

@@ -53,5 +53,10 @@ h2 { flex: 1 }
 .pick button:hover { color: var(--foreground) }
 
 @media (width < 62rem) {
-  aside { grid-column: 1 / -1; padding-inline: max(1rem, 50% - 16rem); border-left: 0; overflow: visible }
+  aside {
+    grid-column: 1 / -1;
+    padding-inline: max(1rem, 50% - 16rem);
+    border-left: 0;
+    overflow: visible;
+  }
 }

@@ -29,7 +29,9 @@ pub view TrayPanel(on.export) {
         disabled={toolbar.picks.is_empty()}
         on.click={toolbar.clear()}
       />
-      <button class="primary" disabled={toolbar.picks.is_empty()} on.click={on.export()}>"Export SVG"</button>
+      <button class="primary" disabled={toolbar.picks.is_empty()} on.click={on.export()}>
+        "Export SVG"
+      </button>
     </header>
     if toolbar.picks.is_empty() {
       <div class="empty">

@@ -42,7 +42,14 @@ option { background: var(--sheet) }
   background: var(--sheet);
 }
 
-.half { display: flex; flex-direction: column; align-items: center; gap: 0.3rem; text-align: center }
+.half {
+  display: flex;
+  flex-direction: column;
+  align-items: center;
+  gap: 0.3rem;
+  text-align: center;
+}
+
 h3 { margin: 0; font-size: 0.82rem }
 
 .percent {
