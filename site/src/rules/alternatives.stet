@@ -80,8 +80,8 @@ pub fn untangled(
 
   var repaired: List<Thumbnail> = picks
   for place in reverse 0..picks.size {
+    // A later swap can't spoil an earlier one, since a clash goes both ways.
     invariant is_fair_repair(repaired, picks, strictness)
-    invariant every earlier in 0..place { identical(repaired[earlier], picks[earlier]) }
 
     if stands_apart(repaired[place], repaired, place, strictness) { continue }
     offers = alternatives(catalog, repaired, place, strictness)

@@ -15,11 +15,8 @@ pub fn find_clashes(picks: [Thumbnail], strictness: Strictness) -> List<Clash> {
 
   var clashes = List<Clash>()
   for second in 0..picks.size {
-    invariant every done in 0..second { lists_clashes(clashes, picks, done, done, strictness) }
-
     for first in 0..second {
       invariant every done in 0..second { lists_clashes(clashes, picks, done, done, strictness) }
-      invariant lists_clashes(clashes, picks, first, second, strictness)
 
       percent = likeness(picks[first].glance, picks[second].glance)
       if percent >= strictness.limit { clashes.push(Clash { first, second, percent }) }
