@@ -48,3 +48,11 @@ test "a tile draws its own icon" {
   tab.type("Search", "chevron-left")
   expect tab.attribute(css(".tile .glyph path"), "d") == "M15 5L8 12L15 19"
 }
+
+test "a solid tile is masked by its own cuts" {
+  tab = open_tab("/")
+  tile = `[aria-label="Pick card-solid"]`
+  mask = tab.attribute(css("{tile} mask"), "id") else ""
+  expect tab.attribute(css("{tile} mask path"), "d") == "M2 10L22 10"
+  expect tab.attribute(css("{tile} path[mask]"), "mask") == "url(#{mask})"
+}

@@ -53,3 +53,17 @@ test "Fix all says how many pairs it couldn't help" {
   tab.click("Fix all")
   expect tab.is_visible("No swap would help. Try a larger size, or fewer icons.")
 }
+
+test "a stricter check withdraws an offer that it would flag" {
+  tab = open_with("file-plus file-minus square-plus")
+  expect first_offers(tab).has("circle-plus")
+  tab.type("Strictness", "Strict: from 70% alike")
+  expect first_offers(tab) == ["file-plus-badge", "file-plus-solid", "plus", "diamond-plus"]
+}
+
+test "Fix all mends a pair that only the strict check flags" {
+  tab = open_with("mail card")
+  tab.type("Strictness", "Strict: from 70% alike")
+  tab.click("Fix all")
+  expect picked(tab) == "mail card-solid"
+}

@@ -20,6 +20,12 @@ test "the preview draws the picks at the chosen size, which a reload keeps" {
   expect tab.attribute(css(".on-dark path"), "d") == "M5 12L19 12"
 }
 
+test "the preview is in the tray's order" {
+  tab = open_with("minus sun home")
+  expect tab.count(css(".on-light svg")) == 3
+  expect tab.attribute(css(".on-light svg:first-child path"), "d") == "M5 12L19 12"
+}
+
 test "a pick can be dragged to another place" {
   tab = open_with("sun home moon")
   tab.drag(css(".pick", text: "moon"), css(".picks li", text: "sun"))

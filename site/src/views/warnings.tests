@@ -21,6 +21,7 @@ test "the warning follows the toolbar's size and the strictness" {
   expect verdict(tab) == "No look-alikes at 24 px" and tab.count(css(".clash")) == 0
   tab.type("Strictness", "Strict: from 70% alike")
   expect verdict(tab) == "1 pair looks alike at 24 px"
+  expect tab.texts(css(".pick.clashing")) == ["circle-plus", "circle-x"]
 }
 
 test "the gallery warns of a look-alike before it's picked" {
