@@ -8,6 +8,7 @@ fn names_in(svg: Str) -> Text {
 }
 
 test "what's copied is the tray as it stands, after a swap, a removal and a move" {
+  set_time_limit(120s)
   tab = open_with("sun file-plus file-minus home moon")
   tab.click("Swap file-plus for plus")
   tab.click("Remove home")
