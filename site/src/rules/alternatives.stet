@@ -16,9 +16,14 @@ pub fn alternatives(
     every pick in picks { pick.icon.name != offer.icon.name }
   }
 
+  claim every offer in result { keeps_the_sense(offer.icon, picks[place].icon) }
+
+  // Each comes from the catalog, and none is repeated.
+  claim every offer in result { 1 <= result.count_of(offer) <= catalog.count_of(offer) }
+
   // Nothing that qualifies is held back.
   claim every entry in catalog {
-    if can_stand_for(entry.icon, picks[place].icon)
+    if keeps_the_sense(entry.icon, picks[place].icon)
         and is_distinct(entry, picks, place, strictness) {
       picks.any(pick => pick.icon.name == entry.icon.name)
         or result.any(offer => offer.icon.name == entry.icon.name)
@@ -39,6 +44,8 @@ pub fn alternatives(
 // Sharing just any keyword isn't enough. "Remove file" and "add folder" each share one with
 // "add file", and would both mislead in its place. A bare plus wouldn't.
 fn can_stand_for(candidate: Icon, original: Icon) -> Bool {
+  claim result == keeps_the_sense(candidate, original)
+
   candidate.meaning.any(word => original.meaning.has(word))
     and (candidate.subject.is_empty() or candidate.subject.any(word => original.has_keyword(word)))
 }
@@ -100,6 +107,15 @@ pub fn untangled(
 
 spec fn share_a_keyword(first: Icon, second: Icon) -> Bool {
   any word in second.meaning { first.meaning.has(word) }
+}
+
+// They share a word of their meanings. If the candidate has a subject, one word of that is also a
+// keyword of the original, of either kind.
+spec fn keeps_the_sense(candidate: Icon, original: Icon) -> Bool {
+  share_a_keyword(original, candidate)
+    and if candidate.subject.size > 0 {
+      any word in candidate.subject { original.meaning.has(word) or original.subject.has(word) }
+    }
 }
 
 // Whether `candidate` clashes with none of the picks, apart from the one at `place`.

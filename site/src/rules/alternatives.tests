@@ -14,6 +14,22 @@ test "an alternative says the same thing about the same subject" {
     == "file-plus-badge plus"
 }
 
+test "one shared word of the meaning is enough, and so is one of the subject" {
+  // Mail and chat are both a "message", and an x and a minus both "remove".
+  expect offered("chat-x-badge bell-x-badge", "mail-x-badge") == "chat-x-badge"
+  expect offered("file-minus file-check", "file-x") == "file-minus"
+}
+
+test "an icon with no subject isn't given one, and a shared subject alone isn't enough" {
+  expect offered("file-plus circle-plus", "plus") == "circle-plus"
+  expect offered("file-plus", "file") == "" and offered("file", "file-plus") == ""
+}
+
+test "keeping the meaning comes before keeping the subject, and that before the style" {
+  expect offered("file-minus-badge x file-x-solid file-x-badge", "file-x")
+    == "file-x-badge file-x-solid x file-minus-badge"
+}
+
 test "an icon isn't offered if it's in the tray, or looks like any other pick" {
   expect offered("plus circle-plus diamond-plus", "file-plus file-minus circle-minus plus")
     == "diamond-plus"
