@@ -83,12 +83,16 @@ pub fn untangled(
   picks: [Thumbnail],
   strictness: Strictness,
 ) -> List<Thumbnail> {
-  claim is_fair_repair(result, picks, strictness)
+  claim is_fair_repair(result, picks, catalog, strictness)
+
+  // The tray would drop a repeat, and so lose an icon.
+  claim if has_no_repeats(picks) { has_no_repeats(result) }
 
   var repaired: List<Thumbnail> = picks
   for place in reverse 0..picks.size {
     // A later swap can't spoil an earlier one, since a clash goes both ways.
-    invariant is_fair_repair(repaired, picks, strictness)
+    invariant is_fair_repair(repaired, picks, catalog, strictness)
+    invariant if has_no_repeats(picks) { has_no_repeats(repaired) }
 
     if stands_apart(repaired[place], repaired, place, strictness) { continue }
     offers = alternatives(catalog, repaired, place, strictness)
@@ -130,11 +134,24 @@ spec fn is_distinct(
   }
 }
 
-// Each icon is as it was, or else shares a keyword with that one and clashes with nothing.
-spec fn is_fair_repair(after: [Thumbnail], before: [Thumbnail], strictness: Strictness) -> Bool {
+// Each icon is as it was, or else it clashed, and has given way to a fair alternative.
+spec fn is_fair_repair(
+  after: [Thumbnail],
+  before: [Thumbnail],
+  catalog: [Thumbnail],
+  strictness: Strictness,
+) -> Bool {
   after.size == before.size and every place in 0..before.size {
     identical(after[place], before[place])
-      or (share_a_keyword(before[place].icon, after[place].icon)
+      or (not is_distinct(before[place], before, place, strictness)
+        and catalog.count_of(after[place]) > 0
+        and keeps_the_sense(after[place].icon, before[place].icon)
         and is_distinct(after[place], after, place, strictness))
+  }
+}
+
+spec fn has_no_repeats(picks: [Thumbnail]) -> Bool {
+  every later in 0..picks.size {
+    every earlier in 0..later { picks[earlier].icon.name != picks[later].icon.name }
   }
 }

@@ -59,6 +59,11 @@ test "untangling swaps the earlier icon if it has to, and leaves a pair that it 
   expect repaired("plus", "file-plus file-minus lock unlock") == "plus file-minus lock unlock"
 }
 
+test "untangling leaves a tray alone if nothing in it clashes" {
+  expect repaired("home-solid plus", "home file-plus") == "home file-plus"
+  expect repaired("home-solid plus", "") == ""
+}
+
 test "an icon's opposite is never offered in its place" {
   (original, opposite) = each(
     ("smile", "frown"),

@@ -44,7 +44,12 @@ pub fn likeness(first: Pixels, second: Pixels) -> Int {
 
 pub fn do_clash(first: Thumbnail, second: Thumbnail, strictness: Strictness) -> Bool {
   // The other rules' claims are all stated by this function, so it's held to README.md's figures.
-  spec from = match strictness { :lenient => 88; :normal => 80; :strict => 70 }
+  spec from = match strictness {
+    :lenient => 88
+    :normal => 80
+    :strict => 70
+  }
+
   claim result == (likeness(first.glance, second.glance) >= from)
 
   likeness(first.glance, second.glance) >= strictness.limit
