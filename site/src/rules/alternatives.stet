@@ -76,37 +76,55 @@ pub fn shared_keywords(first: Icon, second: Icon) -> List<Text> {
   first.keywords().filter(word => second.has_keyword(word))
 }
 
-// Swaps each pick that clashes for its best alternative, if it has one. It starts from the end, so
-// that of two look-alikes it's the earlier that stays.
+// Swaps each pick that clashes for its best alternative, until none that clashes has one. It starts
+// from the end, so that of two look-alikes it's the earlier that stays.
 pub fn untangled(
   catalog: [Thumbnail],
   picks: [Thumbnail],
   strictness: Strictness,
 ) -> List<Thumbnail> {
   claim is_fair_repair(result, picks, catalog, strictness)
+  claim every place in 0..result.size { is_settled(catalog, result, place, strictness) }
+  claim terminates
 
   // The tray would drop a repeat, and so lose an icon.
   claim if has_no_repeats(picks) { has_no_repeats(result) }
 
   var repaired: List<Thumbnail> = picks
-  for place in reverse 0..picks.size {
-    // A later swap can't spoil an earlier one, since a clash goes both ways.
-    invariant is_fair_repair(repaired, picks, catalog, strictness)
-    invariant if has_no_repeats(picks) { has_no_repeats(repaired) }
+  spec var is_original = picks.map(_ => true)
 
-    if stands_apart(repaired[place], repaired, place, strictness) { continue }
-    offers = alternatives(catalog, repaired, place, strictness)
-    best = offers.first() else continue
-    prove every pick in repaired {
-      do_clash(pick, best, strictness) == do_clash(best, pick, strictness)
-    } by {
-      clashes_are_mutual(pick, best, strictness)
+  // An icon that's swapped out may have been all that blocked another's alternative.
+  loop {
+    invariant is_under_way(repaired, picks, is_original, catalog, strictness)
+    decreases is_original.count_of(true)
+
+    spec originals = is_original.count_of(true)
+    var has_swapped = false
+    for place in reverse 0..picks.size {
+      invariant is_under_way(repaired, picks, is_original, catalog, strictness)
+      invariant is_original.count_of(true) <= originals - if has_swapped { 1 } else { 0 }
+      invariant has_swapped
+        or every done in place + 1..picks.size { is_settled(catalog, repaired, done, strictness) }
+
+      if stands_apart(repaired[place], repaired, place, strictness) { continue }
+      offers = alternatives(catalog, repaired, place, strictness)
+      prove if offers.is_empty() { is_settled(catalog, repaired, place, strictness) }
+      best = offers.first() else continue
+
+      // This swap can't spoil an earlier one, since a clash goes both ways.
+      prove every pick in repaired {
+        do_clash(pick, best, strictness) == do_clash(best, pick, strictness)
+      } by {
+        clashes_are_mutual(pick, best, strictness)
+      }
+
+      repaired[place] = best
+      has_swapped = true
+      spec is_original = is_original.with_item_at(place, false)
     }
 
-    repaired[place] = best
+    if not has_swapped { return repaired }
   }
-
-  repaired
 }
 
 spec fn share_a_keyword(first: Icon, second: Icon) -> Bool {
@@ -150,8 +168,40 @@ spec fn is_fair_repair(
   }
 }
 
+// The pick at `place` clashes with nothing, or else nothing in the catalog could take its place.
+spec fn is_settled(
+  catalog: [Thumbnail],
+  picks: [Thumbnail],
+  place: Int,
+  strictness: Strictness,
+) -> Bool {
+  require 0 <= place < picks.size
+
+  is_distinct(picks[place], picks, place, strictness) or every entry in catalog {
+    not keeps_the_sense(entry.icon, picks[place].icon)
+      or not is_distinct(entry, picks, place, strictness)
+      or picks.any(pick => pick.icon.name == entry.icon.name)
+  }
+}
+
 spec fn has_no_repeats(picks: [Thumbnail]) -> Bool {
   every later in 0..picks.size {
     every earlier in 0..later { picks[earlier].icon.name != picks[later].icon.name }
   }
+}
+
+// What's true between swaps. An icon that was swapped in never clashes, so it's never swapped out.
+spec fn is_under_way(
+  repaired: [Thumbnail],
+  picks: [Thumbnail],
+  is_original: [Bool],
+  catalog: [Thumbnail],
+  strictness: Strictness,
+) -> Bool {
+  is_fair_repair(repaired, picks, catalog, strictness)
+    and (has_no_repeats(repaired) or not has_no_repeats(picks))
+    and is_original.size == picks.size
+    and every place, pick in repaired {
+      is_original[place] or is_distinct(pick, repaired, place, strictness)
+    }
 }

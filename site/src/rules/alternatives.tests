@@ -59,6 +59,15 @@ test "untangling swaps the earlier icon if it has to, and leaves a pair that it 
   expect repaired("plus", "file-plus file-minus lock unlock") == "plus file-minus lock unlock"
 }
 
+test "untangling goes back to an icon whose alternative another swap has freed" {
+  // circle-play-solid looks like calendar-plus-solid, which leaves only after circle-play's turn.
+  choices = thumbnails_named("circle-play-solid calendar-plus")
+  tray = thumbnails_named("file-minus-solid frown calendar-plus-solid circle-play")
+  expect alternatives(choices, tray, 3, :strict).is_empty()
+  expect names_of(untangled(choices, tray, :strict))
+    == "file-minus-solid frown calendar-plus circle-play-solid"
+}
+
 test "untangling leaves a tray alone if nothing in it clashes" {
   expect repaired("home-solid plus", "home file-plus") == "home file-plus"
   expect repaired("home-solid plus", "") == ""
