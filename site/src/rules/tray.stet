@@ -12,6 +12,9 @@ pub type Tray { pub readonly names: List<Text> }
 pub Tray is Json
 
 pub fn Tray.new(names: [Text] = []) -> Tray {
+  // Fix all saves its answer through this.
+  claim if names.all_distinct(name => name) { result.names == names }
+
   var tray = Tray { names: [] }
   for name in names { tray.add(name) }
 
@@ -45,6 +48,22 @@ pub fn Tray.swap(edit self, outgoing: Text, incoming: Text) {
 // Moves an icon to just before `next`, or to the end if that isn't in the tray.
 pub fn Tray.move(edit self, name: Text, next: Text?) {
   claim is_permutation(@names, old @names)
+
+  // The others stay in their order.
+  claim match ((old @names).find(name), @names.find(name)) {
+    (some(from), some(to)) => @names.without(to) == (old @names).without(from)
+    else => @names == old @names
+  }
+
+  claim every place, moved in @names {
+    if moved == name {
+      if next is some(follower) and follower != name and @names.has(follower) {
+        @names.get(place + 1) == follower
+      } else {
+        place == @names.size - 1
+      }
+    }
+  }
 
   _ = @names.remove(@names.find(name) else return)
   @names.insert(@names.find_where(other => other == next) else @names.size, name)
