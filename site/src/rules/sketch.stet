@@ -26,8 +26,25 @@ pub fn Candidate.new(icon: Icon) -> Candidate {
 // Taps alone have no shape to go by.
 pub fn has_line(sketch: [Dot]) -> Bool { sketch.any(dot => not dot.starts_stroke) }
 
-// Returns the icons with the best match first.
-pub fn ranked(candidates: [Candidate], sketch: [Dot]) -> List<Icon> {
+pub data Match { icon: Icon, score: F64 }
+
+// Returns each candidate once, with the best match first.
+pub fn ranked(candidates: [Candidate], sketch: [Dot]) -> List<Match> {
+  claim is_permutation(result.map(found => found.icon), candidates.map(candidate => candidate.icon))
+  claim every later in 0..result.size {
+    every earlier in 0..later {
+      result[earlier].score >= result[later].score or result[later].score.is_nan()
+    }
+  }
+
+  // Each score is that icon's own resemblance to the sketch.
+  claim every found in result {
+    any candidate in candidates {
+      identical(found.icon, candidate.icon)
+        and identical(found.score, Shape(smoothed(offsets(sketch))).resemblance(candidate.shape))
+    }
+  }
+
   // Where the sketch was drawn is taken out in whole numbers, before anything can be rounded.
   best_first(candidates, offsets(sketch))
 }
@@ -60,10 +77,14 @@ fn offsets(sketch: [Dot]) -> List<Offset> {
   })
 }
 
-fn best_first(candidates: [Candidate], sketch: [Offset]) -> List<Icon> {
+fn best_first(candidates: [Candidate], sketch: [Offset]) -> List<Match> {
   shape = Shape(smoothed(sketch))
-  scored = candidates.map(candidate => (shape.resemblance(candidate.shape), candidate.icon))
-  scored.sorted_by(((score, _)) => -score).map(((_, icon)) => icon)
+  scored = candidates.map(candidate => Match {
+    icon: candidate.icon,
+    score: shape.resemblance(candidate.shape),
+  })
+
+  scored.sorted_by(found => -found.score)
 }
 
 // Joins the dots by lines of several pixels. A slow pen moves a pixel at a time, and its diagonals

@@ -34,7 +34,7 @@ test "a rough sketch puts its icon among the first three outlines, whether it's 
   candidates = catalog.build().filter(icon => not icon.is_solid()).map(icon => Candidate(icon))
   for (name, strokes) in rough_sketches {
     for scale in [0.6, 2.0] {
-      best = ranked(candidates, drawn(strokes, scale: scale))[..3].map(icon => icon.name)
+      best = ranked(candidates, drawn(strokes, scale: scale))[..3].map(found => found.icon.name)
       expect best.has(name)
     }
   }
@@ -51,10 +51,24 @@ test "a diagonal that's drawn a pixel at a time is still a diagonal" {
   }
 
   candidates = icons_named("hash grid plus x").map(icon => Candidate(icon))
-  expect ranked(candidates, sketch)[0].name == "x"
+  expect ranked(candidates, sketch)[0].icon.name == "x"
 }
 
 test "any scribble has a resemblance from 0 to 1" (sketch: List<Dot>) {
   score = Shape(smoothed(offsets(sketch))).resemblance(Shape(figure("circle 12,12 9")))
   expect 0.0 <= score <= 1.0
+}
+
+test "every icon gets a score from 0 to 1, even from a sketch that has no width or no length" {
+  candidates = catalog.build().map(icon => Candidate(icon))
+  for strokes in ["", "9,9", "9,9 9,80", "8,52 34,83 94,18; 5,5 60,9"] {
+    matches = ranked(candidates, drawn(strokes))
+    expect matches.count(found => 0.0 <= found.score <= 1.0) == candidates.size
+  }
+}
+
+test "icons that tie stay in the search's order" {
+  candidates = icons_named("sun card-solid card home").map(icon => Candidate(icon))
+  expect ranked(candidates, drawn("9,9")).map(found => found.icon.name)
+    == ["sun", "card-solid", "card", "home"]
 }

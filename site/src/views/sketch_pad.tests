@@ -15,6 +15,14 @@ fn draw(tab: BrowserTab, points: [(F64, F64)], across: F64 = 0.0, down: F64 = 0.
   tab.pointer_up()
 }
 
+// Each stroke starts at another fraction of a pixel, and the last is only a tap.
+fn draw_scribble(tab: BrowserTab, across: F64, down: F64) {
+  draw(tab, zigzag, across: across, down: down)
+  draw(tab, [(14.25, 6.375), (6.75, 19.5), (27.0, 21.125)], across: across, down: down)
+  draw(tab, [(7.625, 12.75), (24.5, 7.25)], across: across, down: down)
+  draw(tab, [(4.875, 4.125)], across: across, down: down)
+}
+
 fn ink(tab: BrowserTab) -> Text? { tab.attribute(css("#pad path"), "d") }
 
 test "a sketch brings its icon to the front, until it's cleared" {
@@ -35,6 +43,20 @@ test "the whole ranking is the same far away, between pixels, and over the pad's
   for (across, down) in [(150.0, 90.0), (40.375, 60.375), (212.0, 210.0)] {
     tab.click("Clear sketch")
     draw(tab, zigzag, across: across, down: down)
+    expect tab.texts(css(".tile")) == ranking
+  }
+}
+
+test "several strokes rank every icon once, and in the same order wherever they're drawn" {
+  set_time_limit(180s)
+  tab = open_tab("/")
+  unranked = tab.texts(css(".tile"))
+  draw_scribble(tab, 0.0, 0.0)
+  ranking = tab.texts(css(".tile"))
+  expect ranking != unranked and ranking.sorted() == unranked.sorted()
+  for (across, down) in [(150.0, 90.0), (40.375, 60.375), (90.75, 20.5), (212.0, 210.0)] {
+    tab.click("Clear sketch")
+    draw_scribble(tab, across, down)
     expect tab.texts(css(".tile")) == ranking
   }
 }
