@@ -96,6 +96,9 @@ fn parts_outside(segment: Segment, center: Point, radius: F64) -> Figure {
 
 // Writes a figure as the `d` of an SVG path.
 pub fn path_data(figure: [Segment]) -> Text {
+  // An export keeps each icon on one line.
+  claim not result.bytes.has('\n')
+
   var path = "", start = grid_center
   for index, segment in figure {
     is_joined = index > 0 and figure[index - 1].to.touches(segment.from)
@@ -124,6 +127,8 @@ fn command(segment: Segment) -> Text {
 fn coordinates(point: Point) -> Text { "{short(point.x)} {short(point.y)}" }
 
 fn short(number: F64) -> Text {
+  claim not result.bytes.has('\n')
+
   fixed = number.to_fixed(2)
   fixed.strip_suffix(".00") else fixed.strip_suffix("0") else fixed
 }

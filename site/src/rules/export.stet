@@ -1,6 +1,7 @@
 // Writes the tray as SVG text.
 import ../catalog/icon { Icon }
 import ../drawing/geometry { path_data }
+import ./export_spec { element, has_plain_names, id_of, root_tag, spells_out }
 import ./likeness { Thumbnail }
 
 pub table Format | label: Str | tag: Str {
@@ -14,13 +15,47 @@ const cell = 32
 const pen = `fill="none" stroke="currentColor" stroke-width="2" `
   + `stroke-linecap="round" stroke-linejoin="round"`
 
-pub fn svg_text(picks: [Thumbnail], format: Format) -> Text { svg_lines(picks, format).join("\n") }
+pub fn svg_text(picks: [Thumbnail], format: Format) -> Text {
+  claim if has_plain_names(picks) { spells_out(result.bytes.parts('\n'), picks, format) }
+
+  // However an icon is written, whoever reads the file finds it under its name and in its place.
+  claim if has_plain_names(picks) {
+    every place, pick in picks {
+      id_of(result.bytes.parts('\n')[place + 1]) == "icon-{pick.icon.name}"
+    }
+  }
+
+  lines = svg_lines(picks, format)
+  proof splitting_undoes_joining(lines)
+  prove if has_plain_names(picks) {
+    every index, line in lines { lines.join("\n").parts('\n')[index] == line.bytes }
+  }
+
+  lines.join("\n")
+}
+
+proof fn splitting_undoes_joining(lines: [Text]) {
+  require lines.size > 0
+  claim if every line in lines { not line.bytes.has('\n') } {
+    lines.join("\n").parts('\n') == lines.map(line => line.bytes)
+  }
+
+  last = lines.size - 1
+  if last > 0 {
+    splitting_undoes_joining(lines[..last])
+    parts_join(lines[..last].join("\n"), '\n', lines[last])
+  }
+}
 
 fn svg_lines(picks: [Thumbnail], format: Format) -> List<Text> {
-  // Between the opening and closing tags there's one line for each pick, in order, and no other.
-  claim result.size == picks.size + 2
-  claim result[0] == opening(picks.size, format) and result.last() == "</svg>"
-  claim every place, pick in picks { result[place + 1] == entry(pick.icon, place, format) }
+  claim spells_out(result.map(line => line.bytes), picks, format)
+  claim if has_plain_names(picks) {
+    every line in result { not line.bytes.has('\n') }
+  }
+
+  claim if has_plain_names(picks) {
+    every place, pick in picks { id_of(result[place + 1]) == "icon-{pick.icon.name}" }
+  }
 
   var lines: List<Text> = [opening(picks.size, format)]
   for place, pick in picks { lines.push(entry(pick.icon, place, format)) }
@@ -30,6 +65,9 @@ fn svg_lines(picks: [Thumbnail], format: Format) -> List<Text> {
 }
 
 fn opening(count: Size, format: Format) -> Text {
+  claim result.bytes == root_tag(count, format)
+  claim not result.bytes.has('\n')
+
   size: Text = match format {
     :strip => "width=\"{count * cell}\" height=\"{cell}\" viewBox=\"0 0 {count * cell} {cell}\""
     // Hiding a sprite with `display: none` would stop its masks from working.
@@ -40,6 +78,10 @@ fn opening(count: Size, format: Format) -> Text {
 }
 
 fn entry(icon: Icon, place: Size, format: Format) -> Text {
+  claim result.bytes == element(icon, place, format)
+  claim icon.name.bytes.has('\n') or not result.bytes.has('\n')
+  claim icon.name.bytes.has('"') or id_of(result) == "icon-{icon.name}"
+
   position: Text = match format {
     :strip => "transform=\"translate({place * cell + 4} 4)\""
     :sprite => `viewBox="0 0 24 24"`

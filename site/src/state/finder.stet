@@ -11,10 +11,12 @@ pub var dots: List<Dot> = []
 
 pub live word_matches = search.matching(@all_icons, @query)
 pub live is_ranked_by_shape = sketch.has_line(@dots)
-pub live results = if @is_ranked_by_shape { sketch.ranked(@candidates, @dots).map(found => found.icon) } else { @matches }
+
+pub live results = if @is_ranked_by_shape { @by_shape } else { @matches }
 
 live matches = @word_matches.filter(icon => search.passes(icon, @ticked))
 live candidates = @matches.filter_map(icon => @candidates_by_name.get(icon.name))
+live by_shape = sketch.ranked(@candidates, @dots).map(found => found.icon)
 
 // The shapes are worked out once, and not at each change to the search.
 live candidates_by_name = Map.of(@all_icons, icon => (icon.name, Candidate(icon)))
