@@ -1,4 +1,5 @@
-import ../drawing/geometry { flattened }
+import math { pi, tau }
+import ../drawing/geometry { Point, flattened }
 
 test "there are a few hundred icons, each with a meaning and a name of its own" {
   icons = build()
@@ -26,5 +27,21 @@ test "every fill is closed" {
   for icon in build() {
     fill = icon.drawing.fill
     expect fill.all(side => fill.any(next => next.from.touches(side.to)))
+  }
+}
+
+// SVG fills whatever an outline winds around, and the pixels that are judged are filled where it
+// winds an odd number of times. Those agree only if no fill overlaps itself.
+test "no fill winds around a pixel twice" {
+  set_time_limit(120s)
+  for icon in build().filter(icon => icon.is_solid()) {
+    outline = flattened(icon.drawing.fill)
+    for pixel in 0..24 * 24 {
+      center = Point { x: F64(pixel % 24) + 0.501, y: F64(pixel / 24) + 0.502 }
+      angle = outline.sum(
+        line => (center.heading_to(line.to) - center.heading_to(line.from) + pi).floor_mod(tau) - pi
+      )
+      expect angle.abs() < 1.5 * tau
+    }
   }
 }

@@ -119,16 +119,20 @@ fn command(segment: Segment) -> Text {
   is_long = if segment.bend.abs().to_degrees() > 180.5 { 1 } else { 0 }
   is_clockwise = if segment.bend > 0.0 { 1 } else { 0 }
 
-  // A radius that was rounded up would visibly flatten a half circle.
-  radius = short(segment.radius() - 0.0049)
+  // An arc that's nearly a half circle moves by many times the error in its radius. So that's
+  // fitted to the ends as they're written, has a third decimal, and is never rounded up.
+  written = Segment { ..segment, from: rounded(segment.from), to: rounded(segment.to) }
+  radius = short(written.radius() - 0.00049, places: 3)
   "A{radius} {radius} 0 {is_long} {is_clockwise} {coordinates(segment.to)}"
 }
 
+fn rounded(point: Point) -> Point { Point { x: point.x.round_to(2), y: point.y.round_to(2) } }
+
 fn coordinates(point: Point) -> Text { "{short(point.x)} {short(point.y)}" }
 
-fn short(number: F64) -> Text {
+fn short(number: F64, places: Int = 2) -> Text {
+  require 1 <= places <= 3
   claim not result.bytes.has('\n')
 
-  fixed = number.to_fixed(2)
-  fixed.strip_suffix(".00") else fixed.strip_suffix("0") else fixed
+  number.to_fixed(places).trim_end_chars("0").trim_end_chars(".")
 }
