@@ -2,9 +2,9 @@
 import json { Json }
 import storage
 import extra/undo
-import ../rules/alternatives { untangled }
+import ../rules/alternatives { alternatives, untangled }
 import ../rules/clashes { find_clashes, rival_of }
-import ../rules/likeness { Strictness, shrink }
+import ../rules/likeness { Strictness, Thumbnail, shrink }
 import ../rules/pixels { ToolbarSize }
 import ../rules/tray { Tray }
 import ./finder
@@ -39,16 +39,28 @@ pub fn rival(name: Text) -> Text? { @rivals.get(name) else none }
 
 pub fn is_picked(name: Text) -> Bool { @saved.value.names.has(name) }
 
+pub fn offers_for(name: Text) -> List<Thumbnail> {
+  place = @picks.find_where(pick => pick.icon.name == name) else return []
+  alternatives(@thumbnails, @picks, place, @strictness)
+}
+
 pub fn add(name: Text) { change(it => it.add(name)) }
 
 pub fn remove(name: Text) { change(it => it.remove(name)) }
 
 pub fn move(name: Text, next: Text?) { change(it => it.move(name, next)) }
 
-pub fn swap(outgoing: Text, incoming: Text) { change(it => it.swap(outgoing, incoming)) }
+// Does nothing if another tab's change has made the offer a bad one.
+pub fn swap(outgoing: Text, incoming: Text) {
+  @saved.read_again()
+  if offers_for(outgoing).any(offer => offer.icon.name == incoming) {
+    change(it => it.swap(outgoing, incoming))
+  }
+}
 
 // Swaps out every look-alike that has an alternative, as one step, and returns how many that was.
 pub fn untangle() -> Int {
+  @saved.read_again()
   names = untangled(@thumbnails, @picks, @strictness).map(pick => pick.icon.name)
   var swapped = 0
   for place, pick in @picks {
@@ -64,11 +76,13 @@ pub fn clear() { save(Tray()) }
 pub fn load_sample() { save(Tray(sample)) }
 
 pub fn step_back() {
+  @saved.read_again()
   var restored = copy @saved.value
   if @history.undo(edit restored) { @saved.set(restored) }
 }
 
 pub fn step_forward() {
+  @saved.read_again()
   var restored = copy @saved.value
   if @history.redo(edit restored) { @saved.set(restored) }
 }

@@ -10,3 +10,8 @@ pub fn open_with(names: Str) -> BrowserTab {
 }
 
 pub fn picked(tab: BrowserTab) -> Text { tab.texts(css(".pick")).join(" ") }
+
+// Saves a tray as another tab would while this one is frozen, and so misses the news.
+pub fn save_unheard(tab: BrowserTab, names: Str) {
+  tab.store(:local, "tray", `{"names":["` + names.replace(" ", `","`) + `"]}`, is_heard: false)
+}

@@ -1,7 +1,7 @@
 import icons
 import widgets/toasts
 import ../catalog/icon { Icon }
-import ../rules/alternatives { alternatives, shared_keywords }
+import ../rules/alternatives { shared_keywords }
 import ../state/toolbar
 import ./glyph { Glyph }
 
@@ -9,10 +9,7 @@ const offers_shown = 4
 
 // The best few alternatives for one pick, each of which swaps in at a click.
 pub view Offers(original: Icon) {
-  live offers = match toolbar.picks.find_where(pick => pick.icon.name == original.name) {
-    some(place) => alternatives(toolbar.thumbnails, toolbar.picks, place, toolbar.strictness)
-    none => []
-  }
+  live offers = toolbar.offers_for(original.name)
 
   if @offers.is_empty() {
     <p class="none">"Nothing with this meaning stands apart from the tray."</p>

@@ -1,5 +1,5 @@
 import test_tabs { BrowserTab, css, open_tab }
-import ./helpers { open_with, picked }
+import ./helpers { open_with, picked, save_unheard }
 
 with test_tabs
 
@@ -66,4 +66,20 @@ test "Fix all mends a pair that only the strict check flags" {
   tab.type("Strictness", "Strict: from 70% alike")
   tab.click("Fix all")
   expect picked(tab) == "mail card-solid"
+}
+
+test "Fix all keeps another tab's pick that it hadn't heard of, and steers clear of it" {
+  tab = open_with("file-plus file-minus")
+  save_unheard(tab, "file-plus file-minus file-plus-badge")
+  tab.click("Fix all")
+  expect picked(tab) == "file-plus file-minus-solid file-plus-badge"
+  expect tab.count(css(".clash")) == 0
+}
+
+test "an offer isn't swapped in if it clashes with a pick that this tab hadn't heard of" {
+  tab = open_with("file-plus file-minus")
+  save_unheard(tab, "file-plus file-minus circle-minus")
+  tab.click("Swap file-plus for circle-plus")
+  expect picked(tab) == "file-plus file-minus circle-minus"
+  expect not first_offers(tab).has("circle-plus")
 }

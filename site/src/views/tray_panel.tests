@@ -1,5 +1,5 @@
 import test_tabs { css, open_tab }
-import ./helpers { open_with, picked }
+import ./helpers { open_with, picked, save_unheard }
 
 with test_tabs
 
@@ -57,4 +57,12 @@ test "a saved name that the catalog lacks is passed over" {
   tab = open_tab("/")
   tab.store(:local, "tray", `{"names":["moon","comet","sun"]}`)
   expect picked(tab) == "moon sun"
+}
+
+test "neither Undo nor Redo erases another tab's pick that this one hadn't heard of" {
+  tab = open_with("sun home")
+  tab.click("Undo")
+  save_unheard(tab, "sun moon")
+  tab.press(each("ctrl+z", "ctrl+shift+z"))
+  expect picked(tab) == "sun moon"
 }
