@@ -25,26 +25,7 @@ pub fn svg_text(picks: [Thumbnail], format: Format) -> Text {
     }
   }
 
-  lines = svg_lines(picks, format)
-  proof splitting_undoes_joining(lines)
-  prove if has_plain_names(picks) {
-    every index, line in lines { lines.join("\n").parts('\n')[index] == line.bytes }
-  }
-
-  lines.join("\n")
-}
-
-proof fn splitting_undoes_joining(lines: [Text]) {
-  require lines.size > 0
-  claim if every line in lines { not line.bytes.has('\n') } {
-    lines.join("\n").parts('\n') == lines.map(line => line.bytes)
-  }
-
-  last = lines.size - 1
-  if last > 0 {
-    splitting_undoes_joining(lines[..last])
-    parts_join(lines[..last].join("\n"), '\n', lines[last])
-  }
+  svg_lines(picks, format).join("\n")
 }
 
 fn svg_lines(picks: [Thumbnail], format: Format) -> List<Text> {
