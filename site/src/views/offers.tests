@@ -83,3 +83,10 @@ test "an offer isn't swapped in if it clashes with a pick that this tab hadn't h
   expect picked(tab) == "file-plus file-minus circle-minus"
   expect not first_offers(tab).has("circle-plus")
 }
+
+test "an offer isn't swapped in if it clashes at a strictness that this tab hadn't heard of" {
+  tab = open_with("file-plus file-minus square-plus")
+  tab.store(:local, "settings", `{"strictness":"strict"}`, is_heard: false)
+  tab.click("Swap file-plus for circle-plus")
+  expect picked(tab) == "file-plus file-minus square-plus"
+}

@@ -66,3 +66,11 @@ test "neither Undo nor Redo erases another tab's pick that this one hadn't heard
   tab.press(each("ctrl+z", "ctrl+shift+z"))
   expect picked(tab) == "sun moon"
 }
+
+test "undoing an emptied tray brings back a pick that this tab hadn't heard of" {
+  tab = open_with("sun")
+  save_unheard(tab, "sun moon")
+  tab.click("Empty the tray")
+  tab.click("Undo")
+  expect picked(tab) == "sun moon"
+}
