@@ -9,6 +9,9 @@ import ./views/gallery { Gallery }
 import ./views/sketch_pad { SketchPad }
 import ./views/tray_panel { TrayPanel }
 
+// Nothing is saved by a tab that hasn't first read what the others saved.
+claim before Storage.set(_, _, _) { toolbar.catch_up called }
+
 type Shortcut = search | tray | export | undo | redo
 
 const commands = [

@@ -52,7 +52,7 @@ pub fn move(name: Text, next: Text?) { change(it => it.move(name, next)) }
 
 // Does nothing if another tab's change has made the offer a bad one.
 pub fn swap(outgoing: Text, incoming: Text) {
-  @saved.read_again()
+  catch_up()
   if offers_for(outgoing).any(offer => offer.icon.name == incoming) {
     change(it => it.swap(outgoing, incoming))
   }
@@ -60,7 +60,7 @@ pub fn swap(outgoing: Text, incoming: Text) {
 
 // Swaps out every look-alike that has an alternative, as one step, and returns how many that was.
 pub fn untangle() -> Int {
-  @saved.read_again()
+  catch_up()
   names = untangled(@thumbnails, @picks, @strictness).map(pick => pick.icon.name)
   var swapped = 0
   for place, pick in @picks {
@@ -76,13 +76,13 @@ pub fn clear() { save(Tray()) }
 pub fn load_sample() { save(Tray(sample)) }
 
 pub fn step_back() {
-  @saved.read_again()
+  catch_up()
   var restored = copy @saved.value
   if @history.undo(edit restored) { @saved.set(restored) }
 }
 
 pub fn step_forward() {
-  @saved.read_again()
+  catch_up()
   var restored = copy @saved.value
   if @history.redo(edit restored) { @saved.set(restored) }
 }
@@ -91,8 +91,11 @@ pub fn set_size(chosen: ToolbarSize) { @settings.change(it => it.size = chosen) 
 
 pub fn set_strictness(chosen: Strictness) { @settings.change(it => it.strictness = chosen) }
 
+// A frozen tab misses the news of another's change.
+pub fn catch_up() { @saved.read_again() }
+
 fn change(make_change: fn(edit Tray)) {
-  @saved.read_again()
+  catch_up()
   var changed = copy @saved.value
   make_change(edit changed)
   save(changed)
