@@ -71,9 +71,15 @@ pub fn untangle() -> Int {
   swapped
 }
 
-pub fn clear() { save(Tray()) }
+pub fn clear() {
+  catch_up()
+  save(Tray())
+}
 
-pub fn load_sample() { save(Tray(sample)) }
+pub fn load_sample() {
+  catch_up()
+  save(Tray(sample))
+}
 
 pub fn step_back() {
   catch_up()
@@ -87,12 +93,21 @@ pub fn step_forward() {
   if @history.redo(edit restored) { @saved.set(restored) }
 }
 
-pub fn set_size(chosen: ToolbarSize) { @settings.change(it => it.size = chosen) }
+pub fn set_size(chosen: ToolbarSize) {
+  catch_up()
+  @settings.change(it => it.size = chosen)
+}
 
-pub fn set_strictness(chosen: Strictness) { @settings.change(it => it.strictness = chosen) }
+pub fn set_strictness(chosen: Strictness) {
+  catch_up()
+  @settings.change(it => it.strictness = chosen)
+}
 
 // A frozen tab misses the news of another's change.
-pub fn catch_up() { @saved.read_again() }
+pub fn catch_up() {
+  @saved.read_again()
+  @settings.read_again()
+}
 
 fn change(make_change: fn(edit Tray)) {
   catch_up()
