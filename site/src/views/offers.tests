@@ -90,3 +90,11 @@ test "an offer isn't swapped in if it clashes at a strictness that this tab hadn
   tab.click("Swap file-plus for circle-plus")
   expect picked(tab) == "file-plus file-minus square-plus"
 }
+
+test "Fix all leaves a saved name that the catalog lacks in its place" {
+  tab = open_tab("/")
+  tab.store(:local, "tray", `{"names":["lock","comet","unlock"]}`)
+  tab.click("Fix all")
+  expect tab.stored(:local, "tray") == `{"names":["lock","comet","unlock-solid"]}`
+  expect tab.is_visible("Swapped 1 icon.")
+}
