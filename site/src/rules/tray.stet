@@ -1,6 +1,7 @@
 // The icons that have been picked, by name and in order.
 import json { Json }
-import ./likeness { Thumbnail }
+import ./alternatives { untangled }
+import ./likeness { Strictness, Thumbnail }
 
 pub type Tray { pub readonly names: List<Text> }
   // No icon is in the tray twice.
@@ -12,7 +13,6 @@ pub type Tray { pub readonly names: List<Text> }
 pub Tray is Json
 
 pub fn Tray.new(names: [Text] = []) -> Tray {
-  // Fix all saves its answer through this.
   claim if names.all_distinct(name => name) { result.names == names }
 
   var tray = Tray { names: [] }
@@ -85,4 +85,15 @@ pub fn Tray.picks(self, catalog: [Thumbnail]) -> List<Thumbnail> {
   }
 
   picks
+}
+
+// Swaps out every look-alike that has an alternative.
+pub fn Tray.untangle(edit self, catalog: [Thumbnail], strictness: Strictness) {
+  // No pick is lost, even one that the catalog lacks.
+  claim @names.size == old @names.size
+  claim every place, name in old @names {
+    @names[place] == name or catalog.any(entry => entry.icon.name == name)
+  }
+
+  self = Tray(untangled(catalog, @picks(catalog), strictness).map(pick => pick.icon.name))
 }

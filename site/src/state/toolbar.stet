@@ -2,7 +2,7 @@
 import json { Json }
 import storage
 import extra/undo
-import ../rules/alternatives { alternatives, untangled }
+import ../rules/alternatives { alternatives }
 import ../rules/clashes { find_clashes, rival_of }
 import ../rules/likeness { Strictness, Thumbnail, shrink }
 import ../rules/pixels { ToolbarSize }
@@ -61,13 +61,14 @@ pub fn swap(outgoing: Text, incoming: Text) {
 // Swaps out every look-alike that has an alternative, as one step, and returns how many that was.
 pub fn untangle() -> Int {
   catch_up()
-  names = untangled(@thumbnails, @picks, @strictness).map(pick => pick.icon.name)
+  var repaired = copy @saved.value
+  repaired.untangle(@thumbnails, @strictness)
   var swapped = 0
-  for place, pick in @picks {
-    if names[place] != pick.icon.name { swapped += 1 }
+  for place, name in @saved.value.names {
+    if repaired.names[place] != name { swapped += 1 }
   }
 
-  save(Tray(names))
+  save(repaired)
   swapped
 }
 
