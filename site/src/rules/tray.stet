@@ -95,5 +95,35 @@ pub fn Tray.untangle(edit self, catalog: [Thumbnail], strictness: Strictness) {
     @names[place] == name or catalog.any(entry => entry.icon.name == name)
   }
 
-  self = Tray(untangled(catalog, @picks(catalog), strictness).map(pick => pick.icon.name))
+  // Each of the others gives its place to what `untangled` chose for it.
+  spec before = old @picks(catalog)
+  claim every index, chosen in untangled(catalog, before, strictness) {
+    every place, name in old @names {
+      if name == before[index].icon.name { @names[place] == chosen.icon.name }
+    }
+  }
+
+  picks = @picks(catalog)
+  repaired = untangled(catalog, picks, strictness)
+
+  // A name that stays can't be swapped in too, since it's not in the catalog.
+  prove picks.map(pick => pick.icon.name).all_distinct(name => name)
+  prove every later in 0..picks.size {
+    every earlier in 0..later { picks[earlier].icon.name != picks[later].icon.name }
+  }
+
+  prove repaired.all_distinct(pick => pick.icon.name)
+  prove every pick in repaired { catalog.any(entry => entry.icon.name == pick.icon.name) }
+  prove every name in @names {
+    picks.map(pick => pick.icon.name).has(name) == catalog.any(entry => entry.icon.name == name)
+  }
+
+  prove every name in @names {
+    picks.any(pick => pick.icon.name == name) == catalog.any(entry => entry.icon.name == name)
+  }
+
+  @names = @names.map(name => {
+    index = picks.find_where(pick => pick.icon.name == name) else return name
+    repaired[index].icon.name
+  })
 }
