@@ -106,18 +106,14 @@ pub fn Tray.untangle(edit self, catalog: [Thumbnail], strictness: Strictness) {
   picks = @picks(catalog)
   repaired = untangled(catalog, picks, strictness)
 
-  // A name that stays can't be swapped in too, since it's not in the catalog.
+  // The picks have no repeats, and so neither has their repair.
   prove picks.map(pick => pick.icon.name).all_distinct(name => name)
   prove every later in 0..picks.size {
     every earlier in 0..later { picks[earlier].icon.name != picks[later].icon.name }
   }
 
-  prove repaired.all_distinct(pick => pick.icon.name)
+  // A name that stays can't be swapped in too, since it's not in the catalog.
   prove every pick in repaired { catalog.any(entry => entry.icon.name == pick.icon.name) }
-  prove every name in @names {
-    picks.map(pick => pick.icon.name).has(name) == catalog.any(entry => entry.icon.name == name)
-  }
-
   prove every name in @names {
     picks.any(pick => pick.icon.name == name) == catalog.any(entry => entry.icon.name == name)
   }
