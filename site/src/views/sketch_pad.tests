@@ -61,6 +61,17 @@ test "several strokes rank every icon once, and in the same order wherever they'
   }
 }
 
+test "a sketch in half pixels ranks the same a tenth of a pixel away" {
+  set_time_limit(120s)
+  halves = [(10.0, 10.0), (22.5, 12.5), (12.5, 24.5), (45.5, 47.5), (18.5, 15.5)]
+  tab = open_tab("/")
+  draw(tab, halves)
+  ranking = tab.texts(css(".tile"))
+  tab.click("Clear sketch")
+  draw(tab, halves, across: 0.1, down: 0.1)
+  expect tab.texts(css(".tile")) == ranking
+}
+
 test "a sketch ranks only what the word and the facets leave" {
   tab = open_tab("/")
   tab.click("Sketch a cloud")
