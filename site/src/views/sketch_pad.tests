@@ -72,6 +72,25 @@ test "a sketch in half pixels ranks the same a tenth of a pixel away" {
   expect tab.texts(css(".tile")) == ranking
 }
 
+// A pointer moves by the screen's own pixels, and a zoomed or dense screen has `density` of those
+// to each of the page's. The coil's dots land on many fractions of a pixel.
+test "on any screen, the same motion ranks the icons the same wherever it's made" {
+  set_time_limit(300s)
+  tab = open_tab("/")
+  tab.click("Base shape")
+  for density in [0.8, 1.1, 1.2, 1.6, 2.625, 3.0] {
+    coil = List.filled_by(12, step => (F64(step * 7 % 40) / density, F64(step * 5) / density))
+    var rankings = Set<List<Text>>()
+    for (across, down) in [(3.0, 5.0), (41.0, 13.0), (77.0, 94.0), (133.0, 122.0)] {
+      draw(tab, coil, across: across / density, down: down / density)
+      rankings.add(tab.texts(css(".tile")))
+      tab.click("Clear sketch")
+    }
+
+    expect (density, rankings.size) == (density, 1)
+  }
+}
+
 test "a sketch ranks only what the word and the facets leave" {
   tab = open_tab("/")
   tab.click("Sketch a cloud")
