@@ -3,18 +3,31 @@ import ../catalog/icon { Icon }
 import ../drawing/geometry { Figure, Point, Segment }
 import ./shape { Shape }
 
-// A place that the pen passed, in whole pixels from the pad's corner. A sketch is a list of these.
+const steps_per_pixel = 1024
+
+// A place that the pen passed, in steps from the pad's corner. A sketch is a list of these.
 pub data Dot { x: i32, y: i32, starts_stroke: Bool = false }
 
 pub fn nearest_dot(point: Point, starts_stroke: Bool = false) -> Dot {
-  Dot { x: whole(point.x), y: whole(point.y), starts_stroke }
+  Dot { x: steps(point.x), y: steps(point.y), starts_stroke }
 }
 
-fn whole(place: F64) -> i32 {
-  i32(place.round_half_ceiling().to_int_clamped(i32.min_value(), i32.max_value()))
+fn steps(pixels: F64) -> i32 {
+  i32((pixels * F64(steps_per_pixel)).round().to_int_clamped(i32.min_value(), i32.max_value()))
 }
 
-// A dot, measured from the sketch's first dot.
+// Many screens put dots just half a pixel apart, and the browser's figures are slightly off. So
+// this rounds up from a little under a half, where that error can't tip it.
+pub fn whole_pixels(distance: Int) -> Int {
+  // A distance that's within two steps of so many half pixels rounds just as those would.
+  claim every halves: Int {
+    if -2 <= distance - halves * 512 <= 2 { result == (halves + 1).floor_div(2) }
+  }
+
+  (distance + steps_per_pixel / 2 + 4).floor_div(steps_per_pixel)
+}
+
+// A dot, in whole pixels from the sketch's first dot.
 data Offset { x: Int, y: Int, starts_stroke: Bool }
 
 pub data Candidate { icon: Icon, shape: Shape }
@@ -23,8 +36,10 @@ pub fn Candidate.new(icon: Icon) -> Candidate {
   Candidate { icon, shape: Shape(icon.drawing.strokes + icon.drawing.cuts) }
 }
 
-// Taps alone have no shape to go by.
-pub fn has_line(sketch: [Dot]) -> Bool { sketch.any(dot => not dot.starts_stroke) }
+// Taps alone have no shape to go by, even if the pen trembled within its pixel.
+pub fn has_line(sketch: [Dot]) -> Bool {
+  smoothed(offsets(sketch)).any(line => line.from != line.to)
+}
 
 pub data Match { icon: Icon, score: F64 }
 
@@ -71,8 +86,8 @@ pub proof fn ranks_the_same_anywhere(
 fn offsets(sketch: [Dot]) -> List<Offset> {
   first = sketch.first() else return []
   sketch.map(dot => Offset {
-    x: Int(dot.x) - first.x,
-    y: Int(dot.y) - first.y,
+    x: whole_pixels(Int(dot.x) - first.x),
+    y: whole_pixels(Int(dot.y) - first.y),
     starts_stroke: dot.starts_stroke,
   })
 }

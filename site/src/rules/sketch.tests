@@ -2,12 +2,16 @@ import ../catalog/catalog
 import ../drawing/notation { figure }
 import ./helpers { icons_named }
 
+fn dot_at(x: Int, y: Int, starts_stroke: Bool) -> Dot {
+  nearest_dot(Point { x: F64(x), y: F64(y) }, starts_stroke: starts_stroke)
+}
+
 fn drawn(strokes: Str, scale: F64 = 1.0) -> List<Dot> {
   var sketch = List<Dot>()
   for line in figure(strokes) {
     for index, point in [line.from, line.to] {
       (x, y) = ((point.x * scale).to_int_clamped(0, 999), (point.y * scale).to_int_clamped(0, 999))
-      sketch.push(Dot { x: i32(x), y: i32(y), starts_stroke: index == 0 })
+      sketch.push(dot_at(x, y, index == 0))
     }
   }
 
@@ -42,16 +46,19 @@ test "a rough sketch puts its icon among the first three outlines, whether it's 
 
 test "a diagonal that's drawn a pixel at a time is still a diagonal" {
   var sketch = List<Dot>()
-  for step in 0..100 {
-    sketch.push(Dot { x: i32((step + 1) / 2), y: i32(step / 2), starts_stroke: step == 0 })
-  }
+  for step in 0..100 { sketch.push(dot_at((step + 1) / 2, step / 2, step == 0)) }
 
   for step in 0..100 {
-    sketch.push(Dot { x: i32(50 - (step + 1) / 2), y: i32(step / 2), starts_stroke: step == 0 })
+    sketch.push(dot_at(50 - (step + 1) / 2, step / 2, step == 0))
   }
 
   candidates = icons_named("hash grid plus x").map(icon => Candidate(icon))
   expect ranked(candidates, sketch)[0].icon.name == "x"
+}
+
+test "a tap that trembles within its pixel is no line" {
+  expect not has_line([dot_at(9, 9, true), nearest_dot(Point { x: 9.3, y: 8.8 })])
+  expect has_line([dot_at(9, 9, true), dot_at(9, 10, false)])
 }
 
 test "any scribble has a resemblance from 0 to 1" (sketch: List<Dot>) {

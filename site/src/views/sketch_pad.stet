@@ -1,7 +1,7 @@
 import icons
 import ../drawing/geometry { Point }
 import ../rules/doodles { Doodle }
-import ../rules/sketch { Dot, nearest_dot }
+import ../rules/sketch { Dot, nearest_dot, whole_pixels }
 import ../state/finder
 import ./tool_button { ToolButton }
 
@@ -45,20 +45,8 @@ view Paper() {
   var stroke: List<Dot> = []
   var pointer: Int? = none
 
-  // This puts the sketch's first dot on a whole pixel, so that the rest round the same way wherever
-  // it began.
-  var nudge = Point { x: 0.0, y: 0.0 }
-
-  fn place_of(event: PointerEvent) -> Point {
-    Point { x: event.x + @nudge.x, y: event.y + @nudge.y }
-  }
-
   fn begin(event: PointerEvent) {
     if event.button != 0 or (@pointer else event.id) != event.id { return }
-    if finder.dots.is_empty() {
-      @nudge = Point { x: event.x.round() - event.x, y: event.y.round() - event.y }
-    }
-
     @pointer = event.id
     @stroke = [nearest_dot(place_of(event), starts_stroke: true)]
   }
@@ -98,8 +86,14 @@ view Paper() {
   }
 }
 
+fn place_of(event: PointerEvent) -> Point { Point { x: event.x, y: event.y } }
+
 fn trail(dots: [Dot]) -> Text {
-  dots
-    .map(dot => if dot.starts_stroke { "M{dot.x} {dot.y}h0" } else { "L{dot.x} {dot.y}" })
-    .join("")
+  var path = ""
+  for dot in dots {
+    place = "{whole_pixels(dot.x)} {whole_pixels(dot.y)}"
+    path.add(if dot.starts_stroke { "M{place}h0" } else { "L{place}" })
+  }
+
+  path
 }

@@ -81,7 +81,7 @@ test "on any screen, the same motion ranks the icons the same wherever it's made
   for density in [0.8, 1.1, 1.2, 1.6, 2.625, 3.0] {
     coil = List.filled_by(12, step => (F64(step * 7 % 40) / density, F64(step * 5) / density))
     var rankings = Set<List<Text>>()
-    for (across, down) in [(3.0, 5.0), (41.0, 13.0), (77.0, 94.0), (133.0, 122.0)] {
+    for (across, down) in [(18.0, 20.0), (41.0, 13.0), (77.0, 94.0), (133.0, 122.0)] {
       draw(tab, coil, across: across / density, down: down / density)
       rankings.add(tab.texts(css(".tile")))
       tab.click("Clear sketch")
