@@ -79,3 +79,9 @@ test "icons that tie stay in the search's order" {
   expect ranked(candidates, drawn("9,9")).map(found => found.icon.name)
     == ["sun", "card-solid", "card", "home"]
 }
+
+test "a question mark is found by a hook with a tap below it" {
+  hook = drawn("25,38 34,18 52,10 70,18 76,36 68,54 52,64 50,72")
+  candidates = catalog.build().map(icon => Candidate(icon))
+  expect ranked(candidates, hook + [dot_at(50, 104, true)])[0].icon.name == "question"
+}
