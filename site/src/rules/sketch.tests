@@ -1,4 +1,5 @@
 import ../catalog/catalog
+import ../drawing/geometry { Spot, flattened }
 import ../drawing/notation { figure }
 import ./helpers { icons_named }
 
@@ -84,4 +85,21 @@ test "a question mark is found by a hook with a tap below it" {
   hook = drawn("25,38 34,18 52,10 70,18 76,36 68,54 52,64 50,72")
   candidates = catalog.build().map(icon => Candidate(icon))
   expect ranked(candidates, hook + [dot_at(50, 104, true)])[0].icon.name == "question"
+}
+
+// Follows an icon's lines at eight times their size, with a tap for each of its dots.
+fn traced(icon: Icon) -> List<Dot> {
+  pad = Spot { center: Point { x: 100.0, y: 100.0 }, scale: 8.0 }
+  var sketch = List<Dot>()
+  for line in flattened(pad.place(icon.drawing.strokes + icon.drawing.cuts)) {
+    sketch.push(nearest_dot(line.from, starts_stroke: true))
+    if line.to != line.from { sketch.push(nearest_dot(line.to)) }
+  }
+
+  sketch
+}
+
+test "a tracing is an all but perfect match for any icon that has a line" {
+  missed = catalog.build().filter(icon => ranked([Candidate(icon)], traced(icon))[0].score < 0.98)
+  expect missed.map(icon => icon.name) == ["dots"]
 }
