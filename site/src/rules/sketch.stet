@@ -103,15 +103,14 @@ fn best_first(candidates: [Candidate], sketch: [Offset]) -> List<Match> {
 }
 
 // Joins the dots by lines of several pixels. A slow pen moves a pixel at a time, and its diagonals
-// would otherwise be staircases.
+// would otherwise be staircases. A tap is a line of no length, as an icon's dot is.
 fn smoothed(sketch: [Offset]) -> Figure {
   var lines = Figure(), from = Point { x: 0.0, y: 0.0 }
   for index, dot in sketch {
     to = Point { x: F64(dot.x), y: F64(dot.y) }
     ends_stroke = sketch.get(index + 1)?.starts_stroke else true
-    if dot.starts_stroke {
-      from = to
-    } else if ends_stroke or from.distance_to(to) >= 6.0 {
+    if dot.starts_stroke { from = to }
+    if ends_stroke or from.distance_to(to) >= 6.0 {
       lines.push(Segment { from, to })
       from = to
     }
