@@ -119,6 +119,14 @@ test "undo takes back one stroke at a time" {
   expect tab.is_disabled("Undo stroke")
 }
 
+test "a drawing that a ready-made sketch replaced can be had back" {
+  tab = open_tab("/")
+  draw(tab, tick)
+  tab.click("Sketch a house")
+  tab.click("Undo stroke")
+  expect ink(tab) == "M10 50h0L36 80L95 18"
+}
+
 test "a tap ranks nothing, and hovering or a right click draws nothing" {
   tab = open_tab("/")
   draw(tab, [(50.0, 50.0)])
