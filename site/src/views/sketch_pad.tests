@@ -127,6 +127,28 @@ test "a drawing that a ready-made sketch replaced can be had back" {
   expect ink(tab) == "M10 50h0L36 80L95 18"
 }
 
+test "undo retraces any run of changes to the pad" {
+  set_time_limit(180s)
+  tab = open_tab("/")
+  tab.type("Search", "home")
+  var earlier = List<Text?>()
+
+  // Each kind of change follows each kind that it can.
+  for change in "draw draw house lens draw clear cloud clear draw".words() {
+    earlier.push(ink(tab))
+    match change {
+      "draw" => draw(tab, tick, across: F64(earlier.size))
+      "clear" => tab.click("Clear sketch")
+      else => tab.click("Sketch a {change}")
+    }
+  }
+
+  for sketch in earlier.reversed() {
+    tab.click("Undo stroke")
+    expect ink(tab) == sketch
+  }
+}
+
 test "a tap ranks nothing, and hovering or a right click draws nothing" {
   tab = open_tab("/")
   draw(tab, [(50.0, 50.0)])
