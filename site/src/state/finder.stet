@@ -1,4 +1,5 @@
 // What the designer is looking for, and the icons that it finds.
+import extra/undo
 import ../catalog/catalog
 import ../rules/search { Facet }
 import ../rules/sketch { Candidate, Dot }
@@ -8,7 +9,9 @@ pub live all_icons = catalog.build()
 pub var query = ""
 pub var ticked: List<Facet> = []
 pub var dots: List<Dot> = []
+var sketches = undo.History<List<Dot>>.new()
 
+pub live can_undo_sketch = @sketches.can_undo()
 pub live word_matches = search.matching(@all_icons, @query)
 pub live is_ranked_by_shape = sketch.has_line(@dots)
 
@@ -28,13 +31,11 @@ pub fn set_ticked(facet: Facet, is_ticked: Bool) {
   if is_ticked { @ticked.push(facet) }
 }
 
-pub fn add_stroke(stroke: [Dot]) { @dots.extend(stroke) }
+pub fn add_stroke(stroke: [Dot]) { replace_sketch(@dots + stroke) }
 
-pub fn undo_stroke() {
-  @dots.truncate(@dots.find_last_where(dot => dot.starts_stroke) else return)
-}
+pub fn replace_sketch(fresh: [Dot]) { @sketches.change(edit @dots, it => it = fresh) }
 
-pub fn replace_sketch(fresh: [Dot]) { @dots = fresh }
+pub fn undo_sketch() { @sketches.undo(edit @dots) }
 
 pub fn show_all() {
   @query = ""

@@ -10,10 +10,10 @@ pub view SketchPad() {
     <header>
       <h2>"Sketch a shape"</h2>
       <ToolButton
-        label="Undo stroke"
+        label="Undo on the pad"
         icon={icons.undo_2}
-        disabled={finder.dots.is_empty()}
-        on.click={finder.undo_stroke()}
+        disabled={not finder.can_undo_sketch}
+        on.click={finder.undo_sketch()}
       />
       <ToolButton
         label="Clear sketch"

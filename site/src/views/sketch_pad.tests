@@ -113,17 +113,17 @@ test "undo takes back one stroke at a time" {
   draw(tab, [(20.0, 100.0), (180.0, 102.0)])
   draw(tab, [(100.0, 20.0), (98.0, 180.0)])
   expect tab.texts(css(".tile"))[0] == "plus"
-  tab.click("Undo stroke")
+  tab.click("Undo on the pad")
   expect tab.texts(css(".tile"))[0] == "minus"
-  tab.click("Undo stroke")
-  expect tab.is_disabled("Undo stroke")
+  tab.click("Undo on the pad")
+  expect tab.is_disabled("Undo on the pad")
 }
 
 test "a drawing that a ready-made sketch replaced can be had back" {
   tab = open_tab("/")
   draw(tab, tick)
   tab.click("Sketch a house")
-  tab.click("Undo stroke")
+  tab.click("Undo on the pad")
   expect ink(tab) == "M10 50h0L36 80L95 18"
 }
 
@@ -144,7 +144,7 @@ test "undo retraces any run of changes to the pad" {
   }
 
   for sketch in earlier.reversed() {
-    tab.click("Undo stroke")
+    tab.click("Undo on the pad")
     expect ink(tab) == sketch
   }
 }
