@@ -37,3 +37,7 @@ test "only the last word is completed, and only to something that's there" {
   expect completions(icons_named(shelf), "delete").is_empty()
   expect completions(icons_named(shelf), "").is_empty()
 }
+
+test "the round speech bubble and the bulb are curved" {
+  expect icons_named("bubble bulb").all(icon => passes(icon, [:curved]))
+}
