@@ -1,3 +1,5 @@
+import ../drawing/drawing { Drawing }
+import ../drawing/geometry { Point, Segment }
 import ./helpers { icons_named }
 
 const shelf = "folder trash card cart circle file-plus file-plus-badge folder-plus-solid plus"
@@ -40,4 +42,15 @@ test "only the last word is completed, and only to something that's there" {
 
 test "the round speech bubble and the bulb are curved" {
   expect icons_named("bubble bulb").all(icon => passes(icon, [:curved]))
+}
+
+test "any part of a circle that a straight line cuts off is curved" {
+  circle = icons_named("circle")[0]
+  from = Point { x: 21.0, y: 12.0 }
+  for degrees in 30..360 {
+    bend = F64(degrees).to_radians()
+    to = Point { x: 12.0 + 9.0 * bend.cos(), y: 12.0 + 9.0 * bend.sin() }
+    drawing = Drawing { strokes: [Segment { from, to, bend }, Segment { from: to, to: from }] }
+    expect passes(Icon { ..circle, drawing: Frozen.of(drawing) }, [:curved])
+  }
 }
