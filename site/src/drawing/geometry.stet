@@ -32,6 +32,10 @@ pub fn Segment.chord(self) -> F64 { @from.distance_to(@to) }
 
 fn Segment.radius(self) -> F64 { @chord() / (2.0 * (@bend / 2.0).sin().abs()) }
 
+pub fn Segment.length(self) -> F64 {
+  if @is_straight() { @chord() } else { @radius() * @bend.abs() }
+}
+
 // Returns the point that's `share` of the way along, from 0 to 1.
 pub fn Segment.point_at(self, share: F64) -> Point {
   if @is_straight() { return @from.toward(@to, share) }

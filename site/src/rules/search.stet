@@ -35,8 +35,8 @@ fn Facet.describes(self, icon: Icon) -> Bool {
 fn is_curved(icon: Icon) -> Bool {
   var curves = 0.0, straights = 0.0
   for segment in icon.drawing.strokes + icon.drawing.cuts {
-    length = segment.chord()
-    if segment.is_straight() { straights += length } else if length > 3.0 { curves += length }
+    length = segment.length()
+    if segment.is_straight() { straights += length } else if length > 3.2 { curves += length }
   }
 
   curves * 2.0 > straights
