@@ -15,6 +15,7 @@ expect found("car") == "card cart"
 expect found("New, DOCUMENTS") == "file-plus file-plus-badge"
 expect found("plus") == "plus file-plus file-plus-badge folder-plus-solid"
 expect found("file-plus-badge") == "file-plus-badge"
+expect found("new directories") == "folder-plus-solid"
 expect found("ash") == ""
 expect found("日本") == ""
 
