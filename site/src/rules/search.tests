@@ -55,3 +55,19 @@ test "any part of a circle that a straight line cuts off is curved" {
     expect passes(Icon { ..circle, drawing: Frozen.of(drawing) }, [:curved])
   }
 }
+
+test "each kind of regular plural finds its word, all the while that it's being typed" {
+  (name, plural) = each(
+    ("file", "files"),
+    ("key", "keys"),
+    ("battery", "batteries"),
+    ("square", "checkboxes"),
+    ("magnifier", "searches"),
+    ("bolt", "flashes"),
+    ("compass", "compasses"),
+  )
+  icons = icons_named(name)
+  for typed in 1..=plural.size { expect matching(icons, plural.first_bytes(typed)).size == 1 }
+}
+
+expect matching(icons_named("pin"), "pines").is_empty()
