@@ -85,9 +85,15 @@ fn mentions(icon: Icon, term: Str) -> Bool {
     or icon.keywords().any(word => answers(word, term))
 }
 
-// A term finds a word that it begins, or is the plural of.
+// A term finds a word if it begins that word or its plural.
 fn answers(word: Str, term: Str) -> Bool {
-  word.starts_with(term) or term.strip_suffix("s") == word
+  word.starts_with(term) or plural(word).starts_with(term)
+}
+
+fn plural(word: Str) -> Text {
+  if ["s", "x", "ch", "sh"].any(ending => word.ends_with(ending)) { return "{word}es" }
+  if ["ay", "ey", "oy", "uy"].any(ending => word.ends_with(ending)) { return "{word}s" }
+  if word.strip_suffix("y") is some(stem) { "{stem}ies" } else { "{word}s" }
 }
 
 fn looseness(icon: Icon, terms: [Text]) -> (Bool, Int) {

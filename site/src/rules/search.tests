@@ -57,7 +57,7 @@ test "any part of a circle that a straight line cuts off is curved" {
 }
 
 test "each kind of regular plural finds its word, all the while that it's being typed" {
-  (name, plural) = each(
+  (name, query) = each(
     ("file", "files"),
     ("key", "keys"),
     ("battery", "batteries"),
@@ -67,7 +67,7 @@ test "each kind of regular plural finds its word, all the while that it's being 
     ("compass", "compasses"),
   )
   icons = icons_named(name)
-  for typed in 1..=plural.size { expect matching(icons, plural.first_bytes(typed)).size == 1 }
+  for typed in 1..=query.size { expect matching(icons, query.first_bytes(typed)).size == 1 }
 }
 
 expect matching(icons_named("pin"), "pines").is_empty()
