@@ -68,6 +68,10 @@ test "untangling goes back to an icon whose alternative another swap has freed" 
     == "file-minus-solid frown calendar-plus circle-play-solid"
 }
 
+test "untangling doesn't turn new mail into a new chat" {
+  expect repaired("chat-plus plus", "mail-x-badge mail-plus-badge") == "mail-x-badge plus"
+}
+
 test "untangling leaves a tray alone if nothing in it clashes" {
   expect repaired("home-solid plus", "home file-plus") == "home file-plus"
   expect repaired("home-solid plus", "") == ""
