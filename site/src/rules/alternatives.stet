@@ -18,6 +18,11 @@ pub fn alternatives(
 
   claim every offer in result { keeps_the_sense(offer.icon, picks[place].icon) }
 
+  // No offer is about something that the old icon wasn't.
+  claim every offer in result {
+    every word in offer.icon.subject { picks[place].icon.has_keyword(word) }
+  }
+
   // Each comes from the catalog, and none is repeated.
   claim every offer in result { 1 <= result.count_of(offer) <= catalog.count_of(offer) }
 
