@@ -52,7 +52,7 @@ fn can_stand_for(candidate: Icon, original: Icon) -> Bool {
   claim result == keeps_the_sense(candidate, original)
 
   candidate.meaning.any(word => original.meaning.has(word))
-    and (candidate.subject.is_empty() or candidate.subject.any(word => original.has_keyword(word)))
+    and candidate.subject.all(word => original.has_keyword(word))
 }
 
 fn stands_apart(
@@ -136,13 +136,11 @@ spec fn share_a_keyword(first: Icon, second: Icon) -> Bool {
   any word in second.meaning { first.meaning.has(word) }
 }
 
-// They share a word of their meanings. If the candidate has a subject, one word of that is also a
+// They share a word of their meanings. If the candidate has a subject, each word of that is also a
 // keyword of the original, of either kind.
 spec fn keeps_the_sense(candidate: Icon, original: Icon) -> Bool {
   share_a_keyword(original, candidate)
-    and if candidate.subject.size > 0 {
-      any word in candidate.subject { original.meaning.has(word) or original.subject.has(word) }
-    }
+    and every word in candidate.subject { original.meaning.has(word) or original.subject.has(word) }
 }
 
 // Whether `candidate` clashes with none of the picks, apart from the one at `place`.

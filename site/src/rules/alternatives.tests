@@ -14,9 +14,9 @@ test "an alternative says the same thing about the same subject" {
     == "file-plus-badge plus"
 }
 
-test "one shared word of the meaning is enough, and so is one of the subject" {
+test "one shared word of the meaning is enough, but one of the subject isn't" {
   // Mail and chat are both a "message", and an x and a minus both "remove".
-  expect offered("chat-x-badge bell-x-badge", "mail-x-badge") == "chat-x-badge"
+  expect offered("chat-x-badge bell-x-badge x", "mail-x-badge") == "x"
   expect offered("file-minus file-check", "file-x") == "file-minus"
 }
 
