@@ -59,12 +59,12 @@ spec fn percentage(shared: Int, differing: Int) -> Int {
   if differing == 0 { 100 } else { shared * 100 / (shared + differing) }
 }
 
+// This spells out its weight, so that a slip in `plain_difference` can't change the claim too.
 spec fn shared_ink(first: [u8], second: [u8], count: Int) -> Int {
   claim result >= 0
 
   if not (0 < count <= min(first.size, second.size)) { return 0 }
-  shared_ink(first, second, count - 1)
-    + Int(min(first[count - 1], second[count - 1])) * plain_difference
+  shared_ink(first, second, count - 1) + Int(min(first[count - 1], second[count - 1])) * 64
 }
 
 spec fn differing_ink(first: [u8], second: [u8], count: Int) -> Int {
