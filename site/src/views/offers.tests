@@ -98,3 +98,22 @@ test "Fix all leaves a saved name that the catalog lacks in its place" {
   expect tab.stored(:local, "tray") == `{"names":["lock","comet","unlock-solid"]}`
   expect tab.is_visible("Swapped 1 icon.")
 }
+
+test "Fix all leaves a pair alone if every swap would change what an icon says" {
+  names = each("user-plus-badge user-minus-badge", "smile frown frown-solid")
+  tab = open_with(names)
+  tab.reload()
+  tab.click("Fix all")
+  expect picked(tab) == names and tab.is_disabled("Undo")
+}
+
+test "Fix all keeps each pick's style" {
+  (before, after) = each(
+    ("circle-info clock", "info clock"),
+    ("file-plus-solid file-minus-solid", "file-plus-solid file-minus-solid"),
+    ("circle-plus-solid circle-minus-solid", "circle-plus-solid diamond-minus-solid"),
+  )
+  tab = open_with(before)
+  tab.click("Fix all")
+  expect picked(tab) == after
+}
