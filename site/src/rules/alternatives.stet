@@ -92,6 +92,15 @@ pub fn untangled(
   claim every place in 0..result.size { is_settled(catalog, result, place, strictness) }
   claim terminates
 
+  // No pick loses a keyword, or changes its style.
+  claim every place, pick in picks {
+    every word in pick.icon.meaning + pick.icon.subject {
+      result[place].icon.meaning.has(word) or result[place].icon.subject.has(word)
+    }
+  }
+
+  claim every place, pick in picks { result[place].icon.is_solid() == pick.icon.is_solid() }
+
   // The tray would drop a repeat, and so lose an icon.
   claim if has_no_repeats(picks) { has_no_repeats(result) }
 
