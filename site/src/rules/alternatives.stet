@@ -81,7 +81,30 @@ pub fn shared_keywords(first: Icon, second: Icon) -> List<Text> {
   first.keywords().filter(word => second.has_keyword(word))
 }
 
-// Swaps each pick that clashes for its best alternative, until none that clashes has one. It starts
+// An exact alternative says all that the original did, in the same style.
+pub fn is_exact(candidate: Icon, original: Icon) -> Bool {
+  claim result == loses_nothing(candidate, original)
+
+  lost_keywords(candidate, original).is_empty() and candidate.is_solid() == original.is_solid()
+}
+
+fn lost_keywords(candidate: Icon, original: Icon) -> List<Text> {
+  original.keywords().filter(word => not candidate.has_keyword(word))
+}
+
+// Whether any pick that clashes has an alternative, exact or not.
+pub fn would_a_swap_help(catalog: [Thumbnail], picks: [Thumbnail], strictness: Strictness) -> Bool {
+  claim result == any place in 0..picks.size { can_be_mended(catalog, picks, place, strictness) }
+
+  for place, pick in picks {
+    if stands_apart(pick, picks, place, strictness) { continue }
+    if not alternatives(catalog, picks, place, strictness).is_empty() { return true }
+  }
+
+  false
+}
+
+// Swaps each pick that clashes for an exact alternative, until none that clashes has one. It starts
 // from the end, so that of two look-alikes it's the earlier that stays.
 pub fn untangled(
   catalog: [Thumbnail],
@@ -122,6 +145,7 @@ pub fn untangled(
 
       if stands_apart(repaired[place], repaired, place, strictness) { continue }
       offers = alternatives(catalog, repaired, place, strictness)
+        .filter(offer => is_exact(offer.icon, repaired[place].icon))
       prove if offers.is_empty() { is_settled(catalog, repaired, place, strictness) }
       best = offers.first() else continue
 
@@ -152,6 +176,14 @@ spec fn keeps_the_sense(candidate: Icon, original: Icon) -> Bool {
     and every word in candidate.subject { original.meaning.has(word) or original.subject.has(word) }
 }
 
+// The candidate has every keyword of the original, of either kind, and the same style.
+spec fn loses_nothing(candidate: Icon, original: Icon) -> Bool {
+  candidate.is_solid() == original.is_solid()
+    and every word in original.meaning + original.subject {
+      candidate.meaning.has(word) or candidate.subject.has(word)
+    }
+}
+
 // Whether `candidate` clashes with none of the picks, apart from the one at `place`.
 spec fn is_distinct(
   candidate: Thumbnail,
@@ -164,7 +196,7 @@ spec fn is_distinct(
   }
 }
 
-// Each icon is as it was, or else it clashed, and has given way to a fair alternative.
+// Each icon is as it was, or else it clashed, and has given way to an exact alternative.
 spec fn is_fair_repair(
   after: [Thumbnail],
   before: [Thumbnail],
@@ -176,11 +208,38 @@ spec fn is_fair_repair(
       or (not is_distinct(before[place], before, place, strictness)
         and catalog.count_of(after[place]) > 0
         and keeps_the_sense(after[place].icon, before[place].icon)
+        and loses_nothing(after[place].icon, before[place].icon)
         and is_distinct(after[place], after, place, strictness))
   }
 }
 
-// The pick at `place` clashes with nothing, or else nothing in the catalog could take its place.
+spec fn is_alternative(
+  entry: Thumbnail,
+  picks: [Thumbnail],
+  place: Int,
+  strictness: Strictness,
+) -> Bool {
+  require 0 <= place < picks.size
+
+  keeps_the_sense(entry.icon, picks[place].icon)
+    and is_distinct(entry, picks, place, strictness)
+    and not picks.any(pick => pick.icon.name == entry.icon.name)
+}
+
+// The pick at `place` clashes, and has an alternative.
+spec fn can_be_mended(
+  catalog: [Thumbnail],
+  picks: [Thumbnail],
+  place: Int,
+  strictness: Strictness,
+) -> Bool {
+  require 0 <= place < picks.size
+
+  not is_distinct(picks[place], picks, place, strictness)
+    and any entry in catalog { is_alternative(entry, picks, place, strictness) }
+}
+
+// The pick at `place` clashes with nothing, or else it has no exact alternative.
 spec fn is_settled(
   catalog: [Thumbnail],
   picks: [Thumbnail],
@@ -190,9 +249,8 @@ spec fn is_settled(
   require 0 <= place < picks.size
 
   is_distinct(picks[place], picks, place, strictness) or every entry in catalog {
-    not keeps_the_sense(entry.icon, picks[place].icon)
-      or not is_distinct(entry, picks, place, strictness)
-      or picks.any(pick => pick.icon.name == entry.icon.name)
+    not is_alternative(entry, picks, place, strictness)
+      or not loses_nothing(entry.icon, picks[place].icon)
   }
 }
 

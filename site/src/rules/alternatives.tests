@@ -49,27 +49,49 @@ test "the shared keywords come from both the meaning and the subject" {
   expect shared_keywords(pair[0], pair[1]) == ["remove", "file", "document", "page"]
 }
 
+test "an exact alternative has every keyword, of either kind, and the same style" {
+  (pair, expected) = each(
+    ("file-minus-badge file-minus", true),
+    ("file-minus minus", true),
+    ("file-minus file", true),
+    ("minus file-minus", false),
+    ("file-minus file-x", false),
+    ("file-minus-solid file-minus", false),
+    ("minus circle-minus-solid", false),
+  )
+  icons = icons_named(pair)
+  expect is_exact(icons[0], icons[1]) == expected
+}
+
+test "a swap would help only if a pick that clashes has an alternative" {
+  tray = thumbnails_named("home lock unlock")
+  expect would_a_swap_help(thumbnails_named("unlock-solid"), tray, :normal)
+  expect not would_a_swap_help(thumbnails_named("home-solid"), tray, :normal)
+}
+
 test "untangling keeps the earlier icon, and doesn't swap in two that look alike" {
-  choices = "file-plus-badge file-minus-badge file-check-badge minus home-solid"
-  expect repaired(choices, "file-plus home file-minus file-check")
-    == "file-plus home minus file-check-badge"
+  choices = "square-plus square-minus square-x minus home-solid"
+  expect repaired(choices, "circle-plus home circle-minus circle-x")
+    == "circle-plus home minus square-x"
 }
 
 test "untangling swaps the earlier icon if it has to, and leaves a pair that it can't help" {
-  expect repaired("plus", "file-plus file-minus lock unlock") == "plus file-minus lock unlock"
+  expect repaired("minus file-plus-badge key", "file-plus file-minus lock unlock")
+    == "file-plus-badge file-minus lock unlock"
 }
 
 test "untangling goes back to an icon whose alternative another swap has freed" {
-  // circle-play-solid looks like calendar-plus-solid, which leaves only after circle-play's turn.
-  choices = thumbnails_named("circle-play-solid calendar-plus")
-  tray = thumbnails_named("file-minus-solid frown calendar-plus-solid circle-play")
-  expect alternatives(choices, tray, 3, :strict).is_empty()
-  expect names_of(untangled(choices, tray, :strict))
-    == "file-minus-solid frown calendar-plus circle-play-solid"
+  // square-minus looks like square-plus, which leaves only after circle-minus's turn.
+  choices = thumbnails_named("square-minus plus")
+  tray = thumbnails_named("square-question square-plus circle-dots circle-minus")
+  expect alternatives(choices, tray, 3, :normal).is_empty()
+  expect names_of(untangled(choices, tray, :normal))
+    == "square-question plus circle-dots square-minus"
 }
 
 test "untangling doesn't turn new mail into a new chat" {
-  expect repaired("chat-plus plus", "mail-x-badge mail-plus-badge") == "mail-x-badge plus"
+  expect repaired("chat-plus plus", "mail-x-badge mail-plus-badge")
+    == "mail-x-badge mail-plus-badge"
 }
 
 test "untangling leaves a tray alone if nothing in it clashes" {

@@ -87,7 +87,7 @@ pub fn Tray.picks(self, catalog: [Thumbnail]) -> List<Thumbnail> {
   picks
 }
 
-// Swaps out every look-alike that has an alternative.
+// Swaps out every look-alike that has an exact alternative.
 pub fn Tray.untangle(edit self, catalog: [Thumbnail], strictness: Strictness) {
   // No pick is lost, even one that the catalog lacks.
   claim @names.size == old @names.size

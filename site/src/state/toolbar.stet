@@ -2,7 +2,7 @@
 import json { Json }
 import storage
 import extra/undo
-import ../rules/alternatives { alternatives }
+import ../rules/alternatives { alternatives, would_a_swap_help }
 import ../rules/clashes { find_clashes, rival_of }
 import ../rules/likeness { Strictness, Thumbnail, shrink }
 import ../rules/pixels { ToolbarSize }
@@ -44,6 +44,8 @@ pub fn offers_for(name: Text) -> List<Thumbnail> {
   alternatives(@thumbnails, @picks, place, @strictness)
 }
 
+pub fn can_mend_by_hand() -> Bool { would_a_swap_help(@thumbnails, @picks, @strictness) }
+
 pub fn add(name: Text) { change(it => it.add(name)) }
 
 pub fn remove(name: Text) { change(it => it.remove(name)) }
@@ -58,7 +60,7 @@ pub fn swap(outgoing: Text, incoming: Text) {
   }
 }
 
-// Swaps out every look-alike that has an alternative, as one step, and returns how many that was.
+// Swaps out every look-alike that has an exact alternative, as one step, and returns how many.
 pub fn untangle() -> Int {
   catch_up()
   var repaired = copy @saved.value

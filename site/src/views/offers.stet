@@ -42,14 +42,17 @@ pub view FixAll() {
     done = "Swapped {swapped.with_noun("icon", "icons")}."
     if left == 0 {
       toasts.show(done, kind: :success)
-    } else if swapped == 0 {
-      toasts.show("No swap would help. Try a larger size, or fewer icons.", kind: :warning)
-    } else {
-      toasts.show(
-        "{done} {left.with_noun("pair still looks", "pairs still look")} alike.",
-        kind: :warning,
-      )
+      return
     }
+
+    advice = if toolbar.can_mend_by_hand() {
+      "No alternative is exact, so choose one by hand."
+    } else {
+      "No swap would help. Try a larger size, or fewer icons."
+    }
+
+    rest = "{left.with_noun("pair is", "pairs are")} left. {advice}"
+    toasts.show(if swapped == 0 { rest } else { "{done} {rest}" }, kind: :warning)
   }
 
   <button class="small fix" on.click={fix_all()}>

@@ -36,7 +36,7 @@ test "Fix all clears the sample's clashes in one step" {
   tab.click("Fix all")
   expect tab.is_visible("Swapped 3 icons.") and tab.count(css(".clash")) == 0
   expect picked(tab)
-    == "file-plus file-minus-badge folder cloud-up cloud-down-badge magnifier circle-info clock-solid"
+    == "file-plus file-minus-badge folder cloud-up cloud-down-badge magnifier info clock"
   tab.click("Undo")
   expect picked(tab) == before
 }
@@ -48,10 +48,21 @@ test "Fix all says how many pairs it couldn't help" {
   tab.type("Strictness", "Strict: from 70% alike")
   tab.click("Fix all")
   expect tab.texts(css(".clash h3")) == ["square-solid", "sidebar-solid", "square", "sidebar"]
-  expect tab.is_visible("Swapped 1 icon. 2 pairs still look alike.")
+  rest = "2 pairs are left. No swap would help. Try a larger size, or fewer icons."
+  expect tab.is_visible("Swapped 1 icon. {rest}")
   expect tab.count(css(".clash .none")) == 4
   tab.click("Fix all")
-  expect tab.is_visible("No swap would help. Try a larger size, or fewer icons.")
+  expect tab.is_visible(rest)
+}
+
+test "Fix all says to choose by hand if a pair that it leaves has an alternative" {
+  tab = open_with("file-plus file-minus lock unlock")
+  tab.click("Fix all")
+  expect picked(tab) == "file-plus file-minus-badge lock unlock"
+  rest = "1 pair is left. No alternative is exact, so choose one by hand."
+  expect tab.is_visible("Swapped 1 icon. {rest}")
+  tab.click("Fix all")
+  expect tab.is_visible(rest)
 }
 
 test "a stricter check withdraws an offer that it would flag" {
@@ -62,17 +73,19 @@ test "a stricter check withdraws an offer that it would flag" {
 }
 
 test "Fix all mends a pair that only the strict check flags" {
-  tab = open_with("mail card")
+  tab = open_with("circle-plus square-plus")
+  expect tab.count(css(".clash")) == 0
   tab.type("Strictness", "Strict: from 70% alike")
   tab.click("Fix all")
-  expect picked(tab) == "mail card-solid"
+  expect picked(tab) == "circle-plus plus"
 }
 
 test "Fix all keeps another tab's pick that it hadn't heard of, and steers clear of it" {
-  tab = open_with("file-plus file-minus")
-  save_unheard(tab, "file-plus file-minus file-plus-badge")
+  // Without square-plus, it would take square-minus.
+  tab = open_with("circle-plus circle-minus minus")
+  save_unheard(tab, "circle-plus circle-minus minus square-plus")
   tab.click("Fix all")
-  expect picked(tab) == "file-plus file-minus-solid file-plus-badge"
+  expect picked(tab) == "circle-plus diamond-minus minus square-plus"
   expect tab.count(css(".clash")) == 0
 }
 
@@ -93,9 +106,9 @@ test "an offer isn't swapped in if it clashes at a strictness that this tab hadn
 
 test "Fix all leaves a saved name that the catalog lacks in its place" {
   tab = open_tab("/")
-  tab.store(:local, "tray", `{"names":["lock","comet","unlock"]}`)
+  tab.store(:local, "tray", `{"names":["file-plus","comet","file-minus"]}`)
   tab.click("Fix all")
-  expect tab.stored(:local, "tray") == `{"names":["lock","comet","unlock-solid"]}`
+  expect tab.stored(:local, "tray") == `{"names":["file-plus","comet","file-minus-badge"]}`
   expect tab.is_visible("Swapped 1 icon.")
 }
 

@@ -78,19 +78,19 @@ test "undoing an emptied tray brings back a pick that this tab hadn't heard of" 
 test "every change starts from what another tab saved, even if this one hadn't heard" {
   set_time_limit(120s)
   (shown, control) = each(
-    ("lock unlock", "Pick sun"),
-    ("lock unlock", "Remove lock"),
-    ("lock unlock", "Swap lock for lock-solid"),
-    ("lock unlock", "Fix all"),
-    ("lock unlock", "Empty the tray"),
+    ("file-plus file-minus", "Pick sun"),
+    ("file-plus file-minus", "Remove file-plus"),
+    ("file-plus file-minus", "Swap file-plus for file-plus-solid"),
+    ("file-plus file-minus", "Fix all"),
+    ("file-plus file-minus", "Empty the tray"),
     ("", "Load a sample toolbar"),
   )
   tab = open_with(shown)
-  save_unheard(tab, "lock unlock moon")
+  save_unheard(tab, "file-plus file-minus moon")
   tab.store(:local, "settings", `{"size":"tiny","strictness":"strict"}`, is_heard: false)
   tab.click(control)
-  expect picked(tab) != "lock unlock moon"
+  expect picked(tab) != "file-plus file-minus moon"
   tab.click("Undo")
-  expect picked(tab) == "lock unlock moon"
+  expect picked(tab) == "file-plus file-minus moon"
   expect tab.attribute("12 px", "aria-pressed") == "true" and tab.value("Strictness") == "strict"
 }
