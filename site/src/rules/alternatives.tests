@@ -112,3 +112,9 @@ test "an icon's opposite is never offered in its place" {
   )
   expect offered(opposite, original) == "" and offered(original, opposite) == ""
 }
+
+test "scissors and crop are offered for each other, but neither is exact" {
+  expect offered("crop", "scissors") == "crop" and offered("scissors", "crop") == "scissors"
+  pair = icons_named("scissors crop")
+  expect not is_exact(pair[0], pair[1]) and not is_exact(pair[1], pair[0])
+}
