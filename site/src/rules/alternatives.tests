@@ -1,3 +1,4 @@
+import ../catalog/catalog
 import ./helpers { icons_named, names_of, thumbnails_named }
 
 // Returns what's offered, out of `choices`, in place of the tray's first icon.
@@ -117,4 +118,44 @@ test "scissors and crop are offered for each other, but neither is exact" {
   expect offered("crop", "scissors") == "crop" and offered("scissors", "crop") == "scissors"
   pair = icons_named("scissors crop")
   expect not is_exact(pair[0], pair[1]) and not is_exact(pair[1], pair[0])
+}
+
+// An icon's name, without the parts that only say how it's framed, badged or filled.
+fn motif(icon: Icon) -> Text {
+  parts = icon.name.split('-').list().filter(part => part != "solid" and part != "badge")
+  is_framed = icon.build == :inset and icon.subject.is_empty()
+  parts[if is_framed { 1 } else { 0 }..].join("-")
+}
+
+// Fix all trusts the keywords. So before you add a pair here, ask whether a button could change
+// from the first picture to the second and still do the same thing.
+test "one picture is exact for another only where a person has judged them to say the same" {
+  icons = catalog.build()
+  var swaps = Set<Text>()
+  for original in icons {
+    for candidate in icons {
+      if can_stand_for(candidate, original)
+          and is_exact(candidate, original)
+          and motif(candidate) != motif(original) {
+        swaps.add("{motif(original)} to {motif(candidate)}")
+      }
+    }
+  }
+
+  expect swaps == Set<Text>.of([
+    "backspace to eraser",
+    "eraser to backspace",
+    "bag to cart",
+    "cart to bag",
+    "bubble to chat",
+    "chat to bubble",
+    "chevron-left to left",
+    "left to chevron-left",
+    "chevron-right to right",
+    "right to chevron-right",
+    "down to import",
+    "import to down",
+    "funnel to taper",
+    "taper to funnel",
+  ])
 }
