@@ -29,7 +29,7 @@ pub table Mark  | label: Str      | keywords: Str                | strokes: Str 
   list          | "bullets"       | "list items menu"            | "4,6; 9,6 21,6; 4,12; 9,12 21,12; 4,18; 9,18 21,18"
   sliders       | "sliders"       | "settings options filter"    | "3,7 21,7; 8,4 8,10; 3,17 21,17; 16,14 16,20"
   maximize      | "maximize"      | "fullscreen expand"          | "4,20 20,4; 13,4 20,4 20,11; 4,13 4,20 11,20"
-  crop          | "crop"          | "trim cut"                   | "soft 6,2 6,18 22,18; soft 2,6 18,6 18,22"
+  crop          | "crop"          | "trim cut crop"              | "soft 6,2 6,18 22,18; soft 2,6 18,6 18,22"
   hash          | "hash"          | "tag label number"           | "4,9 21,9; 3,15 20,15; 10,3 8,21; 16,3 14,21"
   at            | "at"            | "email mention"              | "circle 12,12 4; 16,8 16,13 ~-180 21.4,13 ~-305 16.5,20.3"
   link          | "link"          | "attach url share"           | "9,7 7,7 ~-180 7,17 9,17; 15,7 17,7 ~180 17,17 15,17; 8,12 16,12"

@@ -74,7 +74,7 @@ pub const bases: List<Base> = [
   },
   Base {
     name: "scissors",
-    keywords: "cut trim",
+    keywords: "cut trim snip",
     body: "circle 6,6 3; circle 6,18 3",
     extras: "8.3,8 21,19; 8.3,16 21,5",
   },
