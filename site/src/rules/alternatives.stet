@@ -88,7 +88,7 @@ pub fn is_exact(candidate: Icon, original: Icon) -> Bool {
   lost_keywords(candidate, original).is_empty() and candidate.is_solid() == original.is_solid()
 }
 
-fn lost_keywords(candidate: Icon, original: Icon) -> List<Text> {
+pub fn lost_keywords(candidate: Icon, original: Icon) -> List<Text> {
   original.keywords().filter(word => not candidate.has_keyword(word))
 }
 

@@ -1,7 +1,7 @@
 import icons
 import widgets/toasts
 import ../catalog/icon { Icon }
-import ../rules/alternatives { shared_keywords }
+import ../rules/alternatives { is_exact, lost_keywords, shared_keywords }
 import ../state/toolbar
 import ./glyph { Glyph }
 
@@ -24,15 +24,34 @@ pub view Offers(original: Icon) {
 }
 
 view Offer(original: Icon, icon: Icon) {
+  live summary = "{icon.name} · {shared_keywords(original, icon).join(", ")}"
+  live caveat = caveat_for(icon, original)
+
   <button
     class="plain offer"
+    class.inexact={@caveat is not none}
     aria-label="Swap {original.name} for {icon.name}"
-    data-tip="{icon.name} · {shared_keywords(original, icon).join(", ")}"
+    aria-description={@caveat}
+    data-tip={if @caveat is some(caveat) { "{@summary} · {caveat}" } else { @summary }}
     on.click={toolbar.swap(original.name, icon.name)}
   >
     <Glyph icon={icon} size={22}/>
     <span class="sr-only">{icon.name}</span>
+    if @caveat is not none { <icons.Icon class="unequal" name={icons.equal_not}/> }
   </button>
+}
+
+// Says what a swap would change, unless it's exact.
+fn caveat_for(offer: Icon, original: Icon) -> Text? {
+  if is_exact(offer, original) { return none }
+  lost = lost_keywords(offer, original)
+  var changes = List<Text>()
+  if not lost.is_empty() { changes.push("loses {lost.join(", ")}") }
+  if offer.is_solid() != original.is_solid() {
+    changes.push(if offer.is_solid() { "becomes solid" } else { "becomes outline" })
+  }
+
+  "Not exact: {changes.join("; ")}"
 }
 
 pub view FixAll() {

@@ -16,6 +16,8 @@ pub view Warnings() {
     if not toolbar.warnings.is_empty() {
       <p class="note">
         "Gray pixels are in both icons. " <b>"Orange"</b> " ones are all that tell them apart."
+        <br/>
+        "A swap marked " <b>"≠"</b> " isn't exact: it loses a keyword, or changes the style."
       </p>
     }
     for clash in toolbar.warnings[..min(@shown, toolbar.warnings.size)]
