@@ -1,3 +1,4 @@
+import ../catalog/catalog
 import ../drawing/drawing { Drawing }
 import ../drawing/geometry { Point, Segment }
 import ./helpers { icons_named }
@@ -71,3 +72,14 @@ test "each kind of regular plural finds its word, all the while that it's being 
 }
 
 expect matching(icons_named("pin"), "pines").is_empty()
+
+fn in_catalog(query: Str) -> List<Text> { matching(catalog.build(), query).map(icon => icon.name) }
+
+test "arrow, tick and cross find icons by how they look" {
+  expect in_catalog("arrow left").join(" ")
+    == "left chevron-left circle-left square-left circle-left-solid square-left-solid"
+  arrows = in_catalog("arrows")
+  expect ["up", "undo", "export", "file-down-badge"].all(name => arrows.has(name))
+  expect in_catalog("tick folder") == ["folder-check", "folder-check-badge", "folder-check-solid"]
+  expect in_catalog("cross").size == 23
+}
