@@ -83,3 +83,32 @@ test "arrow, tick and cross find icons by how they look" {
   expect in_catalog("tick folder") == ["folder-check", "folder-check-badge", "folder-check-solid"]
   expect in_catalog("cross").size == 23
 }
+
+test "a look's word finds just the icons that have it, however they're built" {
+  // An icon's name tells which mark it has, so that's what this goes by.
+  (word, words, parts) = each(
+    (
+      "arrow",
+      "arrows",
+      "up down left right undo redo refresh swap sort maximize trend export import cursor",
+    ),
+    ("tick", "ticks", "check"),
+    ("cross", "crosses", "x"),
+  )
+  icons = catalog.build()
+  wanted = icons.filter(icon => icon.name.split('-').any(part => parts.words().list().has(part)))
+  expect in_catalog(word) == wanted.map(icon => icon.name) and in_catalog(words) == in_catalog(word)
+  for typed in 1..=words.size {
+    start = words.first_bytes(typed)
+    expect matching(wanted, start).size == wanted.size
+    expect completions(icons, start).has(word) == (typed < word.size)
+  }
+
+  // As a keyword, it would make up an alternative for down.
+  expect icons.all(icon => not icon.has_keyword(word))
+}
+
+test "a look is completed beside other words, but only if that finds something" {
+  expect completions(catalog.build(), "folder t") == ["folder tick"]
+  expect completions(catalog.build(), "user ar").is_empty()
+}
