@@ -2,7 +2,7 @@
 import ../drawing/drawing { Drawing }
 import ../drawing/geometry { Figure, Point, Spot, cleared_around }
 import ../drawing/notation { figure }
-import ./icon { Build, Icon }
+import ./icon { Build, Icon, Look }
 import ./marks { Mark }
 
 const badge_spot = Spot { center: Point { x: 18.0, y: 18.0 }, scale: 0.5 }
@@ -11,6 +11,7 @@ const badge_clearance = 7.0
 pub data Base {
   name: Text,
   keywords: Text,
+  look: Look? = none,
   // This is the closed outline, which a solid icon fills.
   body: Text,
   // These lines are inside the body, and a solid icon cuts them out. An inset mark replaces them.
@@ -28,18 +29,24 @@ pub fn spot(x: F64, y: F64, scale: F64) -> Spot { Spot { center: Point { x, y },
 
 pub fn stroke_icon(mark: Mark) -> Icon {
   drawing = Frozen.of(Drawing { strokes: figure(mark.strokes) })
-  Icon { name: mark.label, meaning: words(mark.keywords), build: :stroke, drawing }
+  Icon {
+    name: mark.label,
+    meaning: words(mark.keywords),
+    look: mark.look(),
+    build: :stroke,
+    drawing,
+  }
 }
 
 // Returns the base alone, then with each of its insets, and then with each of its badges.
 pub fn Base.icons(self) -> List<Icon> {
-  plain = @both_styles(@name, :shape, words(@keywords), figure(@details))
+  plain = @both_styles(@name, :shape, words(@keywords), @look, figure(@details))
   plain + @insets.flat_map(mark => @with_inset(mark)) + @badges.map(mark => @with_badge(mark))
 }
 
 fn Base.with_inset(self, mark: Mark) -> List<Icon> {
   inside = @inset_spot.place(figure(mark.strokes))
-  @both_styles("{@name}-{mark.label}", :inset, words(mark.keywords), inside)
+  @both_styles("{@name}-{mark.label}", :inset, words(mark.keywords), mark.look(), inside)
 }
 
 fn Base.with_badge(self, mark: Mark) -> Icon {
@@ -50,17 +57,25 @@ fn Base.with_badge(self, mark: Mark) -> Icon {
     name: "{@name}-{mark.label}-badge",
     meaning,
     subject: @subject_beside(meaning),
+    look: mark.look(),
     build: :badged,
     drawing: Frozen.of(Drawing { strokes: rest + badge_spot.place(figure(mark.strokes)) }),
   }
 }
 
-fn Base.both_styles(self, name: Str, build: Build, meaning: [Text], inside: Figure) -> List<Icon> {
+fn Base.both_styles(
+  self,
+  name: Str,
+  build: Build,
+  meaning: [Text],
+  look: Look?,
+  inside: Figure,
+) -> List<Icon> {
   body = figure(@body)
   strokes = body + figure(@extras)
   lines = Frozen.of(Drawing { strokes: strokes + inside })
   filled = Frozen.of(Drawing { strokes, fill: body, cuts: inside })
-  outline = Icon { name, meaning, subject: @subject_beside(meaning), build, drawing: lines }
+  outline = Icon { name, meaning, subject: @subject_beside(meaning), look, build, drawing: lines }
   [outline, Icon { ..outline, name: "{name}-solid", drawing: filled }]
 }
 

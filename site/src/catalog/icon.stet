@@ -2,12 +2,17 @@ import ../drawing/drawing { Drawing }
 
 pub type Build = shape | stroke | inset | badged
 
+// What an icon looks like, which a search can ask for. It's no keyword, since up and down are both
+// arrows but say opposite things.
+pub type Look = arrow | tick | cross
+
 pub data Icon {
   key name: Text,
   // These keywords are what the icon says, such as "add" for a file with a plus on it.
   meaning: List<Text>,
   // These are what it says it about, such as "file". A plain shape or stroke has none.
   subject: List<Text> = [],
+  look: Look? = none,
   build: Build,
   drawing: Frozen<Drawing>,
 }

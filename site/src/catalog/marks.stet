@@ -1,3 +1,5 @@
+import ./icon { Look }
+
 // A mark is a simple stroke that can stand alone, sit inside a base shape or be its badge.
 pub table Mark  | label: Str      | keywords: Str                | strokes: Str {
   plus          | "plus"          | "add new create"             | "5,12 19,12; 12,5 12,19"
@@ -40,4 +42,15 @@ pub table Mark  | label: Str      | keywords: Str                | strokes: Str 
   wifi          | "wifi"          | "network signal"             | "2.5,9 ~85 21.5,9; 6.5,14 ~85 17.5,14; 12,19"
   export        | "export"        | "upload share"               | "soft 4,14 4,21 20,21 20,14; 12,15 12,3; 7,8 12,3 17,8"
   receive       | "import"        | "download save"              | "soft 4,14 4,21 20,21 20,14; 12,3 12,15; 7,10 12,15 17,10"
+}
+
+pub fn Mark.look(self) -> Look? {
+  match self {
+    :up | :down | :left | :right => :arrow
+    :chevron_up | :chevron_down | :chevron_left | :chevron_right => :arrow
+    :undo | :redo | :refresh | :swap | :sort | :maximize | :trend | :export | :receive => :arrow
+    :check => :tick
+    :cross => :cross
+    else => none
+  }
 }

@@ -1,5 +1,5 @@
 // Finds clearer icons to stand in for one that clashes.
-import ../catalog/icon { Icon }
+import ../catalog/icon { Icon, Look }
 import ./likeness { Strictness, Thumbnail, clashes_are_mutual, do_clash }
 
 // Lists the icons that could replace the pick at `place`, with the closest in meaning first.
@@ -53,6 +53,16 @@ fn can_stand_for(candidate: Icon, original: Icon) -> Bool {
 
   candidate.meaning.any(word => original.meaning.has(word))
     and candidate.subject.all(word => original.has_keyword(word))
+}
+
+pub proof fn looks_make_no_alternative(
+  candidate: Icon,
+  original: Icon,
+  first: Look?,
+  second: Look?,
+) {
+  claim can_stand_for(Icon { ..candidate, look: first }, Icon { ..original, look: second })
+    == can_stand_for(candidate, original)
 }
 
 fn stands_apart(

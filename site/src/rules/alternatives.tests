@@ -105,6 +105,7 @@ test "an icon's opposite is never offered in its place" {
     ("smile", "frown"),
     ("lock", "unlock"),
     ("undo", "redo"),
+    ("up", "down"),
     ("plus", "minus"),
     ("check", "x"),
     ("export", "import"),

@@ -64,9 +64,9 @@ pub fn matching(icons: [Icon], query: Str) -> List<Icon> {
 pub fn completions(icons: [Icon], query: Str) -> List<Text> {
   terms = terms_of(query)
   last = terms.last() else return []
-  keywords = Set.of(matching(icons, query).flat_map(icon => icon.keywords()))
+  words = Set.of(matching(icons, query).flat_map(search_words))
   var queries = List<Text>()
-  for word in keywords {
+  for word in words {
     if word.starts_with(last) and word != last {
       queries.push((terms[..terms.size - 1] + [word]).join(" "))
     }
@@ -80,9 +80,17 @@ fn terms_of(query: Str) -> List<Text> {
   spaced.words().list().map(word => "{word}")
 }
 
+// The words that find an icon, besides its name.
+fn search_words(icon: Icon) -> List<Text> {
+  var words = icon.keywords()
+  if icon.look is some(look) { words.push(look.name) }
+
+  words
+}
+
 fn mentions(icon: Icon, term: Str) -> Bool {
   icon.name.split('-').any(word => answers(word, term))
-    or icon.keywords().any(word => answers(word, term))
+    or search_words(icon).any(word => answers(word, term))
 }
 
 // A term finds a word if it begins that word or its plural.
@@ -98,7 +106,7 @@ fn plural(word: Str) -> Text {
 
 fn looseness(icon: Icon, terms: [Text]) -> (Bool, Int) {
   partial = terms.count(
-    term => not (icon.has_keyword(term) or icon.name.split('-').any(word => word == term))
+    term => not (search_words(icon).has(term) or icon.name.split('-').any(word => word == term))
   )
   (icon.name != terms.join("-"), partial)
 }
