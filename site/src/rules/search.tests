@@ -112,3 +112,10 @@ test "a look is completed beside other words, but only if that finds something" 
   expect completions(catalog.build(), "folder t") == ["folder tick"]
   expect completions(catalog.build(), "user ar").is_empty()
 }
+
+test "a full stop, a slash or a no-break space doesn't spoil a search" {
+  expect in_catalog("trash.") == ["trash", "trash-solid"]
+  expect in_catalog(each("file/new", "new\u{a0}file"))
+    == ["file-plus", "file-plus-badge", "file-plus-solid"]
+  expect in_catalog(".").size == 398
+}
