@@ -119,3 +119,22 @@ test "a full stop, a slash or a no-break space doesn't spoil a search" {
     == ["file-plus", "file-plus-badge", "file-plus-solid"]
   expect in_catalog(".").size == 398
 }
+
+test "every kind of punctuation and space only separates words" {
+  plain = ` !"#$%&'()*+,-./:;<=>?@[\]^_{|}~` + "`"
+  typeset = "‘’“”«»‐‑–—…·•¿¡§、。，！（）،؟।"
+  spaces = "\t\n\r\u{85}\u{a0}\u{1680}\u{2002}\u{2003}\u{2007}\u{2009}\u{200a}\u{2028}\u{202f}\u{205f}\u{3000}"
+  widthless = "\u{200b}\u{2060}\u{feff}"
+  icons = icons_named(shelf)
+  for gap in (plain + typeset + spaces + widthless).chars {
+    expect matching(icons, "{gap}new{gap}file{gap}").map(icon => icon.name)
+      == ["file-plus", "file-plus-badge"]
+    expect matching(icons, "{gap}{gap}").map(icon => icon.name).join(" ") == shelf
+    expect completions(icons, "new{gap}do") == ["new document"]
+    expect completions(icons, "{gap}").is_empty()
+  }
+}
+
+test "a digit, an accent or a picture is still part of a word" {
+  expect found(each("trash2", "trashé", "trash\u{301}", "♥", "🔥")) == ""
+}
