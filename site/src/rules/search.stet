@@ -1,4 +1,5 @@
 // Finds icons by word, and narrows them by facet.
+import unicode
 import ../catalog/icon { Icon }
 
 pub table Group | label: Str {
@@ -76,8 +77,17 @@ pub fn completions(icons: [Icon], query: Str) -> List<Text> {
 }
 
 fn terms_of(query: Str) -> List<Text> {
-  spaced = query.lower_ascii().replace("-", " ").replace(",", " ")
-  spaced.words().list().map(word => "{word}")
+  lower = query.lower_ascii()
+  unicode.split_where(lower, is_separator).filter(word => not word.is_empty()).map(word => "{word}")
+}
+
+fn is_separator(char: Char) -> Bool {
+  // Unicode doesn't count a space that has no width as a space, or a keyboard's + and | as
+  // punctuation.
+  char.is_space()
+    or char is '\u{200b}' | '\u{2060}' | '\u{feff}'
+    or unicode.category(char).label.starts_with("P")
+    or char is '$' | '+' | '<' | '=' | '>' | '^' | '`' | '|' | '~'
 }
 
 // The words that find an icon, besides its name.
