@@ -1,4 +1,4 @@
-import test_tabs { css, open_tab }
+import test_tabs { BrowserTab, css, open_tab }
 import ./helpers { open_with, picked, save_unheard }
 
 with test_tabs
@@ -93,4 +93,25 @@ test "every change starts from what another tab saved, even if this one hadn't h
   tab.click("Undo")
   expect picked(tab) == "file-plus file-minus moon"
   expect tab.attribute("12 px", "aria-pressed") == "true" and tab.value("Strictness") == "strict"
+}
+
+const sample = "file-plus file-minus folder cloud-up cloud-down magnifier circle-info clock"
+const notice = "Your saved tray couldn't be read. This is the sample."
+
+fn open_with_saved(text: Str) -> BrowserTab {
+  tab = open_tab("/")
+  tab.store(:local, "tray", text, is_heard: false)
+  tab.reload()
+  tab
+}
+
+test "a notice says that the saved tray couldn't be read, until the tray is changed" {
+  tab = open_with_saved(`{oops`)
+  expect picked(tab) == sample and tab.is_visible(notice)
+  tab.reload()
+  expect picked(tab) == sample and tab.is_visible(notice)
+  tab.click("Pick home")
+  expect not tab.is_visible(notice)
+  tab.reload()
+  expect picked(tab) == "{sample} home" and not tab.is_visible(notice)
 }
