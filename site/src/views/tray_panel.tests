@@ -115,3 +115,43 @@ test "a notice says that the saved tray couldn't be read, until the tray is chan
   tab.reload()
   expect picked(tab) == "{sample} home" and not tab.is_visible(notice)
 }
+
+test "the notice shows just when the sample stands in for a saved tray" {
+  tab = open_tab("/")
+  expect not tab.is_visible(notice)
+  for text in [
+    "",
+    "null",
+    "[]",
+    `{}`,
+    `{"names":["sun"`,
+    `{"names":[1]}`,
+    `{"names":["sun","sun"]}`,
+  ] {
+    tab.store(:local, "tray", text)
+    expect picked(tab) == sample and tab.is_visible(notice)
+    tab.store(:local, "tray", `{"names":["sun","comet"]}`)
+    expect picked(tab) == "sun" and not tab.is_visible(notice)
+  }
+}
+
+test "the notice outlasts whatever leaves the tray alone, and goes at any change to it" {
+  set_time_limit(120s)
+  tab = open_with_saved(`{oops`)
+  tab.click("12 px")
+  tab.press("ctrl+z")
+  expect tab.is_visible(notice)
+  tab.click(each("Remove clock", "Swap file-plus for plus", "Fix all", "Empty the tray"))
+  expect not tab.is_visible(notice)
+  tab.click("Undo")
+  expect picked(tab) == sample and not tab.is_visible(notice)
+}
+
+test "the notice goes even if the change can't be saved" {
+  tab = open_with_saved(`{oops`)
+  tab.set_storage_full(true)
+  tab.click("Pick home")
+  expect picked(tab) == "{sample} home" and not tab.is_visible(notice)
+  tab.click("12 px")
+  expect picked(tab) == "{sample} home" and not tab.is_visible(notice)
+}
