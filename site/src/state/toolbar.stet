@@ -32,6 +32,9 @@ pub live warnings = find_clashes(@picks, @strictness)
 pub live can_undo = @history.can_undo()
 pub live can_redo = @history.can_redo()
 
+// An open tab keeps its tray if the saved text goes bad, or if a change can't be saved over that.
+pub live is_sample_standing_in = @saved.is_unreadable and @saved.found is none
+
 live rivals = Map.of(@thumbnails, entry => (entry.icon.name, rival_of(entry, @picks, @strictness)))
 
 // Returns a pick that this icon looks like.

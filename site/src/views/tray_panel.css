@@ -23,6 +23,7 @@ header {
 
 h2 { flex: 1 }
 .primary { margin-left: 0.5rem }
+.alert { margin: 0 }
 
 .picks { gap: 0.3rem }
 

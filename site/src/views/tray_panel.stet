@@ -33,6 +33,11 @@ pub view TrayPanel(on.export) {
         "Export SVG"
       </button>
     </header>
+    if toolbar.is_sample_standing_in {
+      <p class="alert warning" role="alert">
+        "Your saved tray couldn't be read. This is the sample."
+      </p>
+    }
     if toolbar.picks.is_empty() {
       <div class="empty">
         <p>

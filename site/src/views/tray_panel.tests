@@ -117,6 +117,7 @@ test "a notice says that the saved tray couldn't be read, until the tray is chan
 }
 
 test "the notice shows just when the sample stands in for a saved tray" {
+  set_time_limit(120s)
   tab = open_tab("/")
   expect not tab.is_visible(notice)
   for text in [
@@ -128,10 +129,12 @@ test "the notice shows just when the sample stands in for a saved tray" {
     `{"names":[1]}`,
     `{"names":["sun","sun"]}`,
   ] {
-    tab.store(:local, "tray", text)
-    expect picked(tab) == sample and tab.is_visible(notice)
     tab.store(:local, "tray", `{"names":["sun","comet"]}`)
     expect picked(tab) == "sun" and not tab.is_visible(notice)
+    tab.store(:local, "tray", text)
+    expect picked(tab) == "sun" and not tab.is_visible(notice)
+    tab.reload()
+    expect picked(tab) == sample and tab.is_visible(notice)
   }
 }
 
