@@ -124,5 +124,10 @@ pub const bases: List<Base> = [
     body: "soft 12,2 21,7 21,17 12,22 3,17 3,7 z",
     details: "3.5,7.3 12,12 20.5,7.3; 12,12 12,21.5",
   },
-  Base { name: "cursor", keywords: "select pointer", look: :arrow, body: "4,4 21,10.5 13.3,13.3 10.5,21 z" },
+  Base {
+    name: "cursor",
+    keywords: "select pointer",
+    look: :arrow,
+    body: "4,4 21,10.5 13.3,13.3 10.5,21 z",
+  },
 ]
