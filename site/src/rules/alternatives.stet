@@ -155,9 +155,9 @@ pub fn untangled(
 
       if stands_apart(repaired[place], repaired, place, strictness) { continue }
       offers = alternatives(catalog, repaired, place, strictness)
-        .filter(offer => is_exact(offer.icon, repaired[place].icon))
-      prove if offers.is_empty() { is_settled(catalog, repaired, place, strictness) }
-      best = offers.first() else continue
+      exact = offers.find_where(offer => is_exact(offer.icon, repaired[place].icon))
+      prove if exact is none { is_settled(catalog, repaired, place, strictness) }
+      best = offers[exact else continue]
 
       // This swap can't spoil an earlier one, since a clash goes both ways.
       prove every pick in repaired {
