@@ -48,14 +48,14 @@ pub const bases: List<Base> = [
   },
   Base {
     name: "eraser",
-    keywords: "delete clear erase",
+    keywords: "delete clear erase eraser",
     body: "soft 14,2.5 22,10.5 11.5,21 7,21 1.5,15 z",
     details: "7.5,9 15.5,17",
     extras: "11,21 21,21",
   },
   Base {
     name: "backspace",
-    keywords: "delete clear erase",
+    keywords: "delete clear erase backspace",
     body: "soft 1.5,12 8,5 22,5 22,19 8,19 z",
     details: "11.5,9.5 16.5,14.5; 16.5,9.5 11.5,14.5",
   },

@@ -121,6 +121,13 @@ test "scissors and crop are offered for each other, but neither is exact" {
   expect not is_exact(pair[0], pair[1]) and not is_exact(pair[1], pair[0])
 }
 
+test "eraser and backspace are offered for each other, but neither is exact" {
+  expect offered("eraser", "backspace") == "eraser"
+  expect offered("backspace", "eraser") == "backspace"
+  pair = icons_named(each("eraser backspace", "eraser-solid backspace-solid"))
+  expect not is_exact(pair[0], pair[1]) and not is_exact(pair[1], pair[0])
+}
+
 // An icon's name, without the parts that only say how it's framed, badged or filled.
 fn motif(icon: Icon) -> Text {
   parts = icon.name.split('-').list().filter(part => part != "solid" and part != "badge")
@@ -144,8 +151,6 @@ test "one picture is exact for another only where a person has judged them to sa
   }
 
   expect swaps == Set<Text>.of([
-    "backspace to eraser",
-    "eraser to backspace",
     "bag to cart",
     "cart to bag",
     "bubble to chat",
