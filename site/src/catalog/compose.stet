@@ -28,7 +28,7 @@ pub data Base {
 pub fn spot(x: F64, y: F64, scale: F64) -> Spot { Spot { center: Point { x, y }, scale } }
 
 pub fn stroke_icon(mark: Mark) -> Icon {
-  drawing = Frozen.of(Drawing { strokes: figure(mark.strokes) })
+  drawing = Frozen.of(Drawing { strokes: figure(mark.strokes_alone()) })
   Icon {
     name: mark.label,
     meaning: words(mark.keywords),

@@ -44,6 +44,12 @@ pub table Mark  | label: Str      | keywords: Str                | strokes: Str 
   receive       | "import"        | "download save"              | "soft 4,14 4,21 20,21 20,14; 12,3 12,15; 7,10 12,15 17,10"
 }
 
+// Plain dots nearly vanish with no shape around them. A ring this small is filled by its own
+// stroke, and so makes a dot that's twice as wide.
+pub fn Mark.strokes_alone(self) -> Str {
+  if self == :dots { "circle 4,12 1; circle 12,12 1; circle 20,12 1" } else { @strokes }
+}
+
 pub fn Mark.look(self) -> Look? {
   match self {
     :up | :down | :left | :right => :arrow

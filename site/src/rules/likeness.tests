@@ -46,3 +46,9 @@ test "a pair can blur together in a small toolbar, and be clear in a large one" 
 test "a stricter check flags a looser likeness" {
   expect pair_clashes("mail card", strictness: :strict) and not pair_clashes("mail card")
 }
+
+test "the bare dots are four units wide with no hole, and those in a frame are still two" {
+  middle_rows = thumbnails_named("dots square-dots", :large)
+    .map(dots => dots.ink[12 * 24..13 * 24].map(ink => if ink > 160 { "#" } else { "." }).join(""))
+  expect middle_rows == ["..####....####....####..", "..##...#...##...#...##.."]
+}

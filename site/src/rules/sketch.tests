@@ -99,7 +99,7 @@ fn traced(icon: Icon) -> List<Dot> {
   sketch
 }
 
-test "a tracing is an all but perfect match for any icon that has a line" {
+test "a tracing is an all but perfect match for any icon" {
   missed = catalog.build().filter(icon => ranked([Candidate(icon)], traced(icon))[0].score < 0.98)
-  expect missed.map(icon => icon.name) == ["dots"]
+  expect missed.map(icon => icon.name) == []
 }
