@@ -1,125 +1,214 @@
-// The icons that have been picked, by name and in order.
+// The icons that have been picked, in order and with their labels.
 import json { Json }
 import ./alternatives { untangled }
+import ./label { Label, id_for, max_characters }
 import ./likeness { Strictness, Thumbnail }
 
-pub type Tray { pub readonly names: List<Text> }
-  // No icon is in the tray twice.
-  // allow(slow-guard): A tray comes from this browser, and holds a few hundred names at most.
-  claim every later in 0..@names.size {
-    every earlier in 0..later { @names[earlier] != @names[later] }
+pub data Pick {
+  // This says which pick it is, in every tab, whatever becomes of its icon and its label.
+  token: Text,
+  // This is its icon's name.
+  name: Text,
+  label: Label,
+}
+
+// A pick whose icon has been found in the catalog.
+pub data Drawn { pick: Pick, thumbnail: Thumbnail }
+
+pub type Tray { pub readonly picks: List<Pick> }
+  // No icon is in the tray twice, and no two picks share an id.
+  claim every later in 0..@picks.size {
+    every earlier in 0..later {
+      @picks[earlier].name != @picks[later].name
+        and @picks[earlier].label.id != @picks[later].label.id
+        and @picks[earlier].token != @picks[later].token
+    }
   }
+
+  // A pick keeps its label, and so its id.
+  claim every method {
+    every before in old @picks {
+      every after in @picks { after.token != before.token or after.label == before.label }
+    }
+  }
+
+// A page from before there were labels saves only `names`, and can still read those.
+data Saved { names: List<Text>, details: List<Details>? = none }
+data Details { token: Text, label: Text }
 
 pub Tray is Json
 
-pub fn Tray.new(names: [Text] = []) -> Tray {
-  claim if names.all_distinct(name => name) { result.names == names }
+pub Tray is StandIn {
+  fn stand_in(self) -> Saved {
+    Saved {
+      names: @names(),
+      details: @picks.map(pick => Details { token: pick.token, label: pick.label.text }),
+    }
+  }
 
-  var tray = Tray { names: [] }
-  for name in names { tray.add(name) }
+  fn from_stand_in(take saved: Saved) -> Tray? {
+    names = saved.names.filter(name => saved.details is not none or is_plain(name))
+    details = saved.details else names.map(name => Details { token: name, label: name })
+    if details.size != names.size { return none }
+    var picks = List<Pick>()
+    for place, name in names {
+      detail = details[place]
+      label = Label(detail.label) catch _ { return none }
+      is_repeat = picks.any(
+        pick => pick.name == name or pick.label.id == label.id or pick.token == detail.token
+      )
+      if is_repeat or label.text != detail.label { return none }
+      picks.push(Pick { token: detail.token, name, label })
+    }
+
+    Tray { picks }
+  }
+}
+
+// Every icon's name is plain. An old tray could hold others, unseen, and they mustn't stop it from
+// opening.
+fn is_plain(name: Text) -> Bool {
+  name.size <= max_characters and id_for(name) == "icon-{name}"
+}
+
+// The names serve as tokens, so that every tab's sample has the same picks.
+pub fn Tray.new(names: [Text] = []) -> Tray {
+  claim if names.all_distinct(name => name) { result.picks.map(pick => pick.name) == names }
+
+  var tray = Tray { picks: [] }
+  for name in names { tray.add(name, name) }
 
   tray
 }
 
-pub fn Tray.add(edit self, name: Text) {
-  claim @names == if (old @names).has(name) { old @names } else { old @names + [name] }
+pub fn Tray.names(self) -> List<Text> { @picks.map(pick => pick.name) }
 
-  if not @names.has(name) { @names.push(name) }
-}
+pub fn Tray.has_icon(self, name: Text) -> Bool { @picks.any(pick => pick.name == name) }
 
-pub fn Tray.remove(edit self, name: Text) {
-  claim @names == (old @names).filter(other => other != name)
+fn Tray.place_of(self, token: Text) -> Int? { @picks.find_where(pick => pick.token == token) }
 
-  @names.retain(other => other != name)
-}
-
-// Puts `incoming` in the place of `outgoing`, unless it's in the tray already.
-pub fn Tray.swap(edit self, outgoing: Text, incoming: Text) {
-  claim @names.size == old @names.size
-  claim every place, name in old @names {
-    @names[place]
-      == if name == outgoing and not (old @names).has(incoming) { incoming } else { name }
+pub fn Tray.add(edit self, token: Text, name: Text) {
+  require @has_icon(name) or @place_of(token) is none
+  claim if (old @picks).any(pick => pick.name == name) {
+    @picks == old @picks
+  } else {
+    @picks == old @picks + [Pick { token, name, label: old @free_label(name) }]
   }
 
-  place = @names.find(outgoing) else return
-  if not @names.has(incoming) { @names[place] = incoming }
+  if not @has_icon(name) { @picks.push(Pick { token, name, label: @free_label(name) }) }
 }
 
-// Moves an icon to just before `next`, or to the end if that isn't in the tray.
-pub fn Tray.move(edit self, name: Text, next: Text?) {
-  claim is_permutation(@names, old @names)
+// Tries "trash", "trash-2", "trash-3" and so on, until one gives an id that isn't taken.
+fn Tray.free_label(self, name: Text) -> Label {
+  claim every pick in @picks { pick.label.id != result.id }
+
+  var number = 1
+  loop {
+    label = Label(if number == 1 { name } else { "{name}-{number}" }) catch _ {
+      panic("an icon's name is short and plain")
+    }
+
+    if @picks.all(pick => pick.label.id != label.id) { return label }
+    number += 1
+  }
+}
+
+pub fn Tray.remove(edit self, token: Text) {
+  claim @picks == (old @picks).filter(pick => pick.token != token)
+
+  @picks.retain(pick => pick.token != token)
+}
+
+// Gives a pick the icon `incoming`, unless that's in the tray already.
+pub fn Tray.swap(edit self, token: Text, incoming: Text) {
+  spec is_free = every pick in old @picks { pick.name != incoming }
+  claim @picks.size == old @picks.size
+  claim every place, pick in old @picks {
+    @picks[place]
+      == if pick.token == token and is_free { Pick { ..pick, name: incoming } } else { pick }
+  }
+
+  place = @place_of(token) else return
+  if not @has_icon(incoming) { @picks[place].name = incoming }
+}
+
+// Moves a pick to just before `next`, or to the end if that isn't in the tray.
+pub fn Tray.move(edit self, token: Text, next: Text?) {
+  claim is_permutation(@picks, old @picks)
 
   // The others stay in their order.
-  claim match ((old @names).find(name), @names.find(name)) {
-    (some(from), some(to)) => @names.without(to) == (old @names).without(from)
-    else => @names == old @names
+  claim match (old @place_of(token), @place_of(token)) {
+    (some(from), some(to)) => @picks.without(to) == (old @picks).without(from)
+    else => @picks == old @picks
   }
 
-  claim every place, moved in @names {
-    if moved == name {
-      if next is some(follower) and follower != name and @names.has(follower) {
-        @names.get(place + 1) == follower
+  claim every place, moved in @picks {
+    if moved.token == token {
+      if next is some(follower) and follower != token and @place_of(follower) is not none {
+        @picks.get(place + 1)?.token == follower
       } else {
-        place == @names.size - 1
+        place == @picks.size - 1
       }
     }
   }
 
-  _ = @names.remove(@names.find(name) else return)
-  @names.insert(@names.find_where(other => other == next) else @names.size, name)
+  moved = @picks.remove(@place_of(token) else return)
+  @picks.insert(@picks.find_where(pick => pick.token == next) else @picks.size, moved)
 }
 
-// Looks up the tray's icons. A saved name that the catalog no longer has is left out.
-pub fn Tray.picks(self, catalog: [Thumbnail]) -> List<Thumbnail> {
-  claim result.map(pick => pick.icon.name)
-    == @names.filter(name => catalog.any(entry => entry.icon.name == name))
-  claim every pick in result {
-    any entry in catalog { identical(pick, entry) }
+// Looks up the picks' icons. A saved name that the catalog no longer has is left out.
+pub fn Tray.look_up(self, catalog: [Thumbnail]) -> List<Drawn> {
+  claim result.map(drawn => drawn.pick)
+    == @picks.filter(pick => catalog.any(entry => entry.icon.name == pick.name))
+  claim every drawn in result {
+    drawn.thumbnail.icon.name == drawn.pick.name
+      and any entry in catalog { identical(drawn.thumbnail, entry) }
   }
 
-  var picks = List<Thumbnail>()
-  for name in @names {
-    if catalog.find_where(entry => entry.icon.name == name) is some(index) {
-      picks.push(catalog[index])
+  var found = List<Drawn>()
+  for pick in @picks {
+    if catalog.find_where(entry => entry.icon.name == pick.name) is some(index) {
+      found.push(Drawn { pick, thumbnail: catalog[index] })
     }
   }
 
-  picks
+  found
 }
 
 // Swaps out every look-alike that has an exact alternative.
 pub fn Tray.untangle(edit self, catalog: [Thumbnail], strictness: Strictness) {
-  // No pick is lost, even one that the catalog lacks.
-  claim @names.size == old @names.size
-  claim every place, name in old @names {
-    @names[place] == name or catalog.any(entry => entry.icon.name == name)
+  // No pick is lost, even one that the catalog lacks, and only its icon can change.
+  claim @picks.size == old @picks.size
+  claim every place, pick in old @picks {
+    @picks[place] == Pick { ..pick, name: @picks[place].name }
+      and (@picks[place].name == pick.name or catalog.any(entry => entry.icon.name == pick.name))
   }
 
   // Each of the others gives its place to what `untangled` chose for it.
-  spec before = old @picks(catalog)
+  spec before = (old @look_up(catalog)).map(drawn => drawn.thumbnail)
   claim every index, chosen in untangled(catalog, before, strictness) {
-    every place, name in old @names {
-      if name == before[index].icon.name { @names[place] == chosen.icon.name }
+    every place, pick in old @picks {
+      if pick.name == before[index].icon.name { @picks[place].name == chosen.icon.name }
     }
   }
 
-  picks = @picks(catalog)
-  repaired = untangled(catalog, picks, strictness)
+  icons = @look_up(catalog).map(drawn => drawn.thumbnail)
+  repaired = untangled(catalog, icons, strictness)
 
   // The picks have no repeats, and so neither has their repair.
-  prove picks.map(pick => pick.icon.name).all_distinct(name => name)
-  prove every later in 0..picks.size {
-    every earlier in 0..later { picks[earlier].icon.name != picks[later].icon.name }
+  prove every later in 0..icons.size {
+    every earlier in 0..later { icons[earlier].icon.name != icons[later].icon.name }
   }
 
   // A name that stays can't be swapped in too, since it's not in the catalog.
-  prove every pick in repaired { catalog.any(entry => entry.icon.name == pick.icon.name) }
-  prove every name in @names {
-    picks.any(pick => pick.icon.name == name) == catalog.any(entry => entry.icon.name == name)
+  prove every chosen in repaired { catalog.any(entry => entry.icon.name == chosen.icon.name) }
+  prove every pick in @picks {
+    icons.any(own => own.icon.name == pick.name)
+      == catalog.any(entry => entry.icon.name == pick.name)
   }
 
-  @names = @names.map(name => {
-    index = picks.find_where(pick => pick.icon.name == name) else return name
-    repaired[index].icon.name
+  @picks = @picks.map(pick => {
+    index = icons.find_where(own => own.icon.name == pick.name) else return pick
+    Pick { ..pick, name: repaired[index].icon.name }
   })
 }

@@ -1,23 +1,26 @@
+import ../catalog/catalog
 import ./helpers { thumbnails_named }
 
-expect Tray(["sun", "moon", "sun"]).names == ["sun", "moon"]
+fn labels(tray: Tray) -> List<Text> { tray.picks.map(pick => pick.label.text) }
 
-test "a swap keeps the place, and never makes a duplicate" {
+expect Tray(["sun", "moon", "sun"]).names() == ["sun", "moon"]
+
+test "a swap keeps the place and the label, and never makes a duplicate" {
   var tray = Tray(["sun", "moon", "star"])
   tray.swap("moon", "cloud")
   tray.swap("sun", "star")
-  tray.swap("moon", "bolt")
-  expect tray.names == ["sun", "cloud", "star"]
+  tray.swap("gone", "bolt")
+  expect tray.names() == ["sun", "cloud", "star"] and labels(tray) == ["sun", "moon", "star"]
 }
 
 test "an icon moves forward, backward and to the end" {
   var tray = Tray(["sun", "moon", "star"])
   tray.move("sun", "star")
-  expect tray.names == ["moon", "sun", "star"]
+  expect tray.names() == ["moon", "sun", "star"]
   tray.move("star", "moon")
-  expect tray.names == ["star", "moon", "sun"]
+  expect tray.names() == ["star", "moon", "sun"]
   tray.move("star", none)
-  expect tray.names == ["moon", "sun", "star"]
+  expect tray.names() == ["moon", "sun", "star"]
 }
 
 test "a saved tray that repeats an icon isn't read" {
@@ -26,6 +29,45 @@ test "a saved tray that repeats an icon isn't read" {
 }
 
 test "the picks are in the tray's order, without names that the catalog lacks" {
-  picks = Tray(["moon", "comet", "sun"]).picks(thumbnails_named("sun star moon"))
-  expect picks.map(pick => pick.icon.name) == ["moon", "sun"]
+  picks = Tray(["moon", "comet", "sun"]).look_up(thumbnails_named("sun star moon"))
+  expect picks.map(drawn => drawn.thumbnail.icon.name) == ["moon", "sun"]
+}
+
+test "a new pick whose id is taken gains the lowest number that's free" {
+  var tray = Tray(["sun"])
+  tray.swap("sun", "moon")
+  tray.add("second", "sun")
+  tray.swap("second", "star")
+  tray.add("third", "sun")
+  expect labels(tray) == ["sun", "sun-2", "sun-3"]
+  tray.swap("third", "bolt")
+  tray.remove("second")
+  tray.add("fourth", "sun")
+  expect labels(tray) == ["sun", "sun-3", "sun-2"]
+}
+
+test "every icon's name is a label, with room for a number" {
+  for icon in catalog.build() {
+    expect Label(icon.name).id == "icon-{icon.name}"
+    expect Label("{icon.name}-999999999").id == "icon-{icon.name}-999999999"
+  }
+}
+
+fn read_with_labels(texts: [Str]) -> Tray? {
+  details =
+    List.filled_by(texts.size, place => json.fill(`{"token":?,"label":?}`, "{place}", texts[place]))
+  json.try_decode<Tray>(`{"names":["sun","moon"],"details":[` + details.join(",") + `]}`)
+}
+
+test "a saved tray is read only if its labels keep the rules" {
+  tray = read_with_labels(["Open", "Shut"]) else panic("it's a good tray")
+  expect labels(tray) == ["Open", "Shut"] and json.try_decode<Tray>(json.encode(tray)) == tray
+  expect read_with_labels(["Open", each("open!", "", "???", " Shut", "a".repeat(41))]) is none
+  expect read_with_labels(["Open"]) is none and read_with_labels(["A", "B", "C"]) is none
+}
+
+test "any tray of the old page's opens, labeled by name" (others: List<Text>) {
+  names = Set.of(others + ["", "Sun", "sun", " moon", "moon", "a".repeat(41)])
+  tray = json.try_decode<Tray>(`{"names":` + json.encode(names) + `}`) else panic("it's unreadable")
+  expect labels(tray) == tray.names() and tray.has_icon("sun") and tray.has_icon("moon")
 }

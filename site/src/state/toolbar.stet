@@ -1,5 +1,6 @@
 // The tray that's being put together, which the browser keeps, and how it's checked.
 import json { Json }
+import page
 import storage
 import extra/undo
 import ../rules/alternatives { alternatives, would_a_swap_help }
@@ -27,39 +28,48 @@ live settings = storage.slot("settings", Settings {})
 pub live size = @settings.value.size
 pub live strictness = @settings.value.strictness
 pub live thumbnails = finder.all_icons.map(icon => shrink(icon, @size))
-pub live picks = @saved.value.picks(@thumbnails)
-pub live warnings = find_clashes(@picks, @strictness)
+pub live picks = @saved.value.look_up(@thumbnails)
+pub live pictures = @picks.map(drawn => drawn.thumbnail)
+pub live warnings = find_clashes(@pictures, @strictness)
 pub live can_undo = @history.can_undo()
 pub live can_redo = @history.can_redo()
 
 // An open tab keeps its tray if the saved text goes bad, or if a change can't be saved over that.
 pub live is_sample_standing_in = @saved.is_unreadable and @saved.found is none
 
-live rivals = Map.of(@thumbnails, entry => (entry.icon.name, rival_of(entry, @picks, @strictness)))
+live rivals =
+  Map.of(@thumbnails, entry => (entry.icon.name, rival_of(entry, @pictures, @strictness)))
 
 // Returns a pick that this icon looks like.
 pub fn rival(name: Text) -> Text? { @rivals.get(name) else none }
 
-pub fn is_picked(name: Text) -> Bool { @saved.value.names.has(name) }
+pub fn is_picked(name: Text) -> Bool { @saved.value.has_icon(name) }
 
-pub fn offers_for(name: Text) -> List<Thumbnail> {
-  place = @picks.find_where(pick => pick.icon.name == name) else return []
-  alternatives(@thumbnails, @picks, place, @strictness)
+pub fn offers_for(token: Text) -> List<Thumbnail> {
+  place = @picks.find_where(drawn => drawn.pick.token == token) else return []
+  alternatives(@thumbnails, @pictures, place, @strictness)
 }
 
-pub fn can_mend_by_hand() -> Bool { would_a_swap_help(@thumbnails, @picks, @strictness) }
+pub fn can_mend_by_hand() -> Bool { would_a_swap_help(@thumbnails, @pictures, @strictness) }
 
-pub fn add(name: Text) { change(it => it.add(name)) }
+pub fn add(name: Text) { change(it => it.add(page.uuid(), name)) }
 
-pub fn remove(name: Text) { change(it => it.remove(name)) }
+pub fn remove(token: Text) { change(it => it.remove(token)) }
 
-pub fn move(name: Text, next: Text?) { change(it => it.move(name, next)) }
+// Removes whichever pick has this icon by now.
+pub fn remove_icon(name: Text) {
+  catch_up()
+  drawn = @picks.first_where(drawn => drawn.pick.name == name) else return
+  remove(drawn.pick.token)
+}
+
+pub fn move(token: Text, next: Text?) { change(it => it.move(token, next)) }
 
 // Does nothing if another tab's change has made the offer a bad one.
-pub fn swap(outgoing: Text, incoming: Text) {
+pub fn swap(token: Text, incoming: Text) {
   catch_up()
-  if offers_for(outgoing).any(offer => offer.icon.name == incoming) {
-    change(it => it.swap(outgoing, incoming))
+  if offers_for(token).any(offer => offer.icon.name == incoming) {
+    change(it => it.swap(token, incoming))
   }
 }
 
@@ -69,8 +79,8 @@ pub fn untangle() -> Int {
   var repaired = copy @saved.value
   repaired.untangle(@thumbnails, @strictness)
   var swapped = 0
-  for place, name in @saved.value.names {
-    if repaired.names[place] != name { swapped += 1 }
+  for place, pick in @saved.value.picks {
+    if repaired.picks[place].name != pick.name { swapped += 1 }
   }
 
   save(repaired)

@@ -15,7 +15,7 @@ table advice(format: Format) -> Str {
 
 pub view ExportDialog(on.close) {
   var format = Format.strip
-  live text = svg_text(toolbar.picks, @format)
+  live text = svg_text(toolbar.pictures, @format)
   live file_name = "icons-{@format.name}.svg"
 
   <dialog.Dialog class="export" aria-label="Export the tray" on.close={on.close()}>
@@ -25,7 +25,7 @@ pub view ExportDialog(on.close) {
         <ToolButton label="Close" icon={icons.x} on.click={on.close()}/>
       </header>
       <div class="lineup">
-        for pick in toolbar.picks key pick.icon.name { <Glyph icon={pick.icon} size={24}/> }
+        for pick in toolbar.pictures key pick.icon.name { <Glyph icon={pick.icon} size={24}/> }
       </div>
       if not toolbar.warnings.is_empty() {
         <p class="caution">

@@ -77,7 +77,7 @@ view Tile(icon: Icon) {
         icon.keywords().join(", ")
       }
     }
-    on.click={if @is_picked { toolbar.remove(icon.name) } else { toolbar.add(icon.name) }}
+    on.click={if @is_picked { toolbar.remove_icon(icon.name) } else { toolbar.add(icon.name) }}
   >
     <Glyph icon={icon} size={36}/>
     <span class="name">{icon.name}</span>

@@ -1,4 +1,6 @@
+import json
 import test_tabs { BrowserTab, css, open_tab }
+import ../rules/tray { Tray }
 
 // Opens the page with these icons in the tray. Their names are separated by spaces.
 pub fn open_with(names: Str) -> BrowserTab {
@@ -9,9 +11,20 @@ pub fn open_with(names: Str) -> BrowserTab {
   tab
 }
 
-pub fn picked(tab: BrowserTab) -> Text { tab.texts(css(".pick")).join(" ") }
+// The names of the tray's icons.
+pub fn picked(tab: BrowserTab) -> Text { tab.texts(css(".pick .caption > :last-child")).join(" ") }
 
-// Saves a tray as another tab would while this one is frozen, and so misses the news.
+pub fn labels(tab: BrowserTab) -> List<Text> { tab.texts(css(".pick .caption > :first-child")) }
+
+pub fn saved_tray(tab: BrowserTab) -> Tray {
+  json.try_decode<Tray>(tab.stored(:local, "tray") else "") else panic("no tray is saved")
+}
+
+// Picks those of these icons that the tray lacks, as another tab would while this one is frozen,
+// and so misses the news.
 pub fn save_unheard(tab: BrowserTab, names: Str) {
-  tab.store(:local, "tray", `{"names":["` + names.replace(" ", `","`) + `"]}`, is_heard: false)
+  var saved = saved_tray(tab)
+  for name in names.words() { saved.add(name, name) }
+
+  tab.store(:local, "tray", json.encode(saved), is_heard: false)
 }

@@ -8,8 +8,8 @@ import ./glyph { Glyph }
 const offers_shown = 4
 
 // The best few alternatives for one pick, each of which swaps in at a click.
-pub view Offers(original: Icon) {
-  live offers = toolbar.offers_for(original.name)
+pub view Offers(token: Text, original: Icon) {
+  live offers = toolbar.offers_for(token)
 
   if @offers.is_empty() {
     <p class="none">"Nothing with this meaning stands apart from the tray."</p>
@@ -17,13 +17,13 @@ pub view Offers(original: Icon) {
     <p>"Swap it for"</p>
     <div class="offers">
       for offer in @offers[..min(@offers.size, offers_shown)] key offer.icon.name {
-        <Offer original={original} icon={offer.icon}/>
+        <Offer token={token} original={original} icon={offer.icon}/>
       }
     </div>
   }
 }
 
-view Offer(original: Icon, icon: Icon) {
+view Offer(token: Text, original: Icon, icon: Icon) {
   live summary = "{icon.name} · {shared_keywords(original, icon).join(", ")}"
   live caveat = caveat_for(icon, original)
 
@@ -33,7 +33,7 @@ view Offer(original: Icon, icon: Icon) {
     aria-label="Swap {original.name} for {icon.name}"
     aria-description={@caveat}
     data-tip={if @caveat is some(caveat) { "{@summary} · {caveat}" } else { @summary }}
-    on.click={toolbar.swap(original.name, icon.name)}
+    on.click={toolbar.swap(token, icon.name)}
   >
     <Glyph icon={icon} size={22}/>
     <span class="sr-only">{icon.name}</span>

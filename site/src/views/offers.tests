@@ -1,5 +1,5 @@
 import test_tabs { BrowserTab, css, open_tab }
-import ./helpers { open_with, picked, save_unheard }
+import ./helpers { open_with, labels, picked, save_unheard, saved_tray }
 
 with test_tabs
 
@@ -109,7 +109,7 @@ test "Fix all leaves a saved name that the catalog lacks in its place" {
   tab = open_tab("/")
   tab.store(:local, "tray", `{"names":["file-plus","comet","file-minus"]}`)
   tab.click("Fix all")
-  expect tab.stored(:local, "tray") == `{"names":["file-plus","comet","file-minus-badge"]}`
+  expect saved_tray(tab).names() == ["file-plus", "comet", "file-minus-badge"]
   expect tab.is_visible("Swapped 1 icon.")
 }
 
@@ -166,4 +166,14 @@ test "a click takes an offer that Fix all wouldn't" {
     == "Not exact: loses user, person, account, profile"
   tab.click(first)
   expect picked(tab) == "user-plus-badge minus"
+}
+
+test "a swapped pick keeps its label, which the tray and the cards show above the icon's name" {
+  tab = open_with("file-plus file-minus")
+  tab.click("Swap file-plus for circle-plus")
+  tab.click("Pick circle-minus")
+  tab.reload()
+  expect labels(tab) == ["file-plus", "file-minus", "circle-minus"]
+  expect tab.texts(css(".pick small")) == ["circle-plus"]
+  expect tab.texts(css(".clash .caption > *")) == ["file-plus", "circle-plus", "circle-minus"]
 }

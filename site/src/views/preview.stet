@@ -29,7 +29,7 @@ pub view Preview() {
 
 view Bar(...div) {
   <div class="bar" ...>
-    for pick in toolbar.picks key pick.icon.name {
+    for pick in toolbar.pictures key pick.icon.name {
       <Glyph icon={pick.icon} size={toolbar.size.pixels}/>
     }
   </div>

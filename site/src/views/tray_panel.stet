@@ -1,7 +1,8 @@
 import icons
 import extra/sortable { Sortable }
-import ../catalog/icon { Icon }
+import ../rules/tray { Drawn }
 import ../state/toolbar
+import ./caption { Caption }
 import ./glyph { Glyph }
 import ./preview { Preview }
 import ./tool_button { ToolButton }
@@ -54,26 +55,30 @@ pub view TrayPanel(on.export) {
 }
 
 view Picks() {
-  live picked = toolbar.picks.map(pick => pick.icon)
-
   <Sortable
     class="picks"
-    items={@picked}
-    id={icon => icon.name}
-    name={icon => icon.name}
+    items={toolbar.picks}
+    id={drawn => drawn.pick.token}
+    name={drawn => drawn.pick.label.text}
     label="Picked icons"
     flow={:across}
     on.move={toolbar.move(value.id, value.before)}
   >
-    view row(icon) { <Pick icon={icon}/> }
+    view row(drawn) { <Chip drawn={drawn}/> }
   </Sortable>
 }
 
-view Pick(icon: Icon) {
-  <span class="pick" class.clashing={toolbar.rival(icon.name) is not none}>
-    <Glyph icon={icon} size={18}/>
-    {icon.name}
-    <button class="plain" aria-label="Remove {icon.name}" on.click={toolbar.remove(icon.name)}>
+view Chip(drawn: Drawn) {
+  pick = drawn.pick
+
+  <span class="pick" class.clashing={toolbar.rival(pick.name) is not none}>
+    <Glyph icon={drawn.thumbnail.icon} size={18}/>
+    <Caption pick={pick}/>
+    <button
+      class="plain"
+      aria-label="Remove {pick.label.text}"
+      on.click={toolbar.remove(pick.token)}
+    >
       <icons.Icon name={icons.x}/>
     </button>
   </span>

@@ -2,6 +2,7 @@ import icons
 import ../rules/clashes { Clash }
 import ../rules/likeness { Strictness }
 import ../state/toolbar
+import ./caption { Caption }
 import ./offers { FixAll, Offers }
 import ./pixel_loupe { PixelLoupe }
 
@@ -70,12 +71,12 @@ view Card(clash: Clash) {
 }
 
 view Side(place: Int, other_place: Int) {
-  pick = toolbar.picks.get(place) else return
-  other = toolbar.picks.get(other_place) else return
+  drawn = toolbar.picks.get(place) else return
+  other = toolbar.pictures.get(other_place) else return
 
   <div class="half">
-    <PixelLoupe thumbnail={pick} other={other} side={toolbar.size.pixels}/>
-    <h3>{pick.icon.name}</h3>
-    <Offers original={pick.icon}/>
+    <PixelLoupe thumbnail={drawn.thumbnail} other={other} side={toolbar.size.pixels}/>
+    <h3><Caption pick={drawn.pick}/></h3>
+    <Offers token={drawn.pick.token} original={drawn.thumbnail.icon}/>
   </div>
 }
