@@ -2,7 +2,8 @@
 import ../catalog/icon { Icon }
 import ../drawing/geometry { path_data }
 import ./export_spec { element, has_plain_names, id_of, root_tag, spells_out }
-import ./likeness { Thumbnail }
+import ./label { Label }
+import ./tray { Drawn }
 
 pub table Format | label: Str | tag: Str {
   strip          | "Strip"    | "g"
@@ -15,31 +16,34 @@ const cell = 32
 const pen = `fill="none" stroke="currentColor" stroke-width="2" `
   + `stroke-linecap="round" stroke-linejoin="round"`
 
-pub fn svg_text(picks: [Thumbnail], format: Format) -> Text {
+pub fn svg_text(picks: [Drawn], format: Format) -> Text {
   claim if has_plain_names(picks) { spells_out(result.bytes.parts('\n'), picks, format) }
 
-  // However an icon is written, whoever reads the file finds it under its name and in its place.
+  // However an icon is written, whoever reads the file finds it under its pick's id and in its
+  // place.
   claim if has_plain_names(picks) {
-    every place, pick in picks {
-      id_of(result.bytes.parts('\n')[place + 1]) == "icon-{pick.icon.name}"
+    every place, drawn in picks {
+      id_of(result.bytes.parts('\n')[place + 1]) == drawn.pick.label.id
     }
   }
 
   svg_lines(picks, format).join("\n")
 }
 
-fn svg_lines(picks: [Thumbnail], format: Format) -> List<Text> {
+fn svg_lines(picks: [Drawn], format: Format) -> List<Text> {
   claim spells_out(result.map(line => line.bytes), picks, format)
   claim if has_plain_names(picks) {
     every line in result { not line.bytes.has('\n') }
   }
 
   claim if has_plain_names(picks) {
-    every place, pick in picks { id_of(result[place + 1]) == "icon-{pick.icon.name}" }
+    every place, drawn in picks { id_of(result[place + 1]) == drawn.pick.label.id }
   }
 
   var lines: List<Text> = [opening(picks.size, format)]
-  for place, pick in picks { lines.push(entry(pick.icon, place, format)) }
+  for place, drawn in picks {
+    lines.push(entry(drawn.thumbnail.icon, drawn.pick.label, place, format))
+  }
 
   lines.push("</svg>")
   lines
@@ -58,10 +62,10 @@ fn opening(count: Size, format: Format) -> Text {
   "<svg xmlns=\"http://www.w3.org/2000/svg\" {size}>"
 }
 
-fn entry(icon: Icon, place: Size, format: Format) -> Text {
-  claim result.bytes == element(icon, place, format)
+fn entry(icon: Icon, label: Label, place: Size, format: Format) -> Text {
+  claim result.bytes == element(icon, label.id, place, format)
   claim icon.name.bytes.has('\n') or not result.bytes.has('\n')
-  claim icon.name.bytes.has('"') or id_of(result) == "icon-{icon.name}"
+  claim id_of(result) == label.id
 
   position: Text = match format {
     :strip => "transform=\"translate({place * cell + 4} 4)\""
@@ -69,7 +73,7 @@ fn entry(icon: Icon, place: Size, format: Format) -> Text {
   }
 
   strokes = "<path d=\"{path_data(icon.drawing.strokes)}\"/>"
-  "  <{format.tag} id=\"icon-{icon.name}\" {position} {pen}>{fill(icon)}{strokes}</{format.tag}>"
+  "  <{format.tag} id=\"{label.id}\" {position} {pen}>{fill(icon)}{strokes}</{format.tag}>"
 }
 
 fn fill(icon: Icon) -> Text {

@@ -4,8 +4,17 @@ import ../catalog/catalog
 import ../drawing/drawing { Drawing, stroke_width }
 import ../drawing/geometry { Figure, Point, Segment }
 import ./helpers { thumbnails_named }
-import ./likeness { shrink }
+import ./likeness { Thumbnail, shrink }
 import ./pixels { rendered }
+import ./tray { Pick }
+
+fn labeled(thumbnail: Thumbnail, text: Str) -> Drawn {
+  Drawn { pick: Pick { token: text, name: thumbnail.icon.name, label: Label(text) }, thumbnail }
+}
+
+fn by_name(thumbnail: Thumbnail) -> Drawn { labeled(thumbnail, thumbnail.icon.name) }
+
+fn picks_named(names: Str) -> List<Drawn> { thumbnails_named(names).map(by_name) }
 
 // Reads one attribute of each `tag` back out of the text.
 fn attributes(svg: Str, tag: Str, name: Str) -> List<Text> {
@@ -23,19 +32,25 @@ test "any picks read back by name and in order" (choices: List<u16>, format: For
   icons = catalog.build()
   picks =
     choices.map(choice => Thumbnail { icon: icons[Int(choice) % icons.size], ink: [], glance: [] })
-  expect attributes(svg_text(picks, format), format.tag, "id")
+  expect attributes(svg_text(picks.map(by_name), format), format.tag, "id")
     == picks.map(pick => "icon-{pick.icon.name}")
 }
 
+test "a label changes its icon's id, and nothing else" (format: Format) {
+  card = thumbnails_named("card-solid")[0]
+  expect svg_text([labeled(card, `Q&A <b>"x"`)], format)
+    == svg_text([by_name(card)], format).replace(`"icon-card-solid"`, `"icon-q-a-b-x"`)
+}
+
 test "a strip sets each icon's own strokes side by side" {
-  svg = svg_text(thumbnails_named("plus minus"), :strip)
+  svg = svg_text(picks_named("plus minus"), :strip)
   expect attributes(svg, "svg", "width") == ["64"]
   expect attributes(svg, "g", "transform") == ["translate(4 4)", "translate(36 4)"]
   expect attributes(svg, "path", "d") == ["M5 12L19 12M12 5L12 19", "M5 12L19 12"]
 }
 
 test "only a solid icon with something cut out has a mask, which is its own" {
-  svg = svg_text(thumbnails_named("card-solid star-solid lock-solid card"), :sprite)
+  svg = svg_text(picks_named("card-solid star-solid lock-solid card"), :sprite)
   expect attributes(svg, "mask", "id") == ["cuts-card-solid", "cuts-lock-solid"]
   expect attributes(svg, "path", "mask") == ["url(#cuts-card-solid)", "url(#cuts-lock-solid)"]
   expect attributes(svg, "path", "fill").size == 3
@@ -44,7 +59,7 @@ test "only a solid icon with something cut out has a mask, which is its own" {
 
 test "an export has the pen and the grid that its icons were judged with" {
   format = each(Format.strip, :sprite)
-  svg = svg_text(thumbnails_named("card-solid"), format)
+  svg = svg_text(picks_named("card-solid"), format)
   expect attributes(svg, format.tag, "stroke-width")[0].to_float() == stroke_width
   expect attributes(svg, "rect", "fill") == ["white"]
   if format == :sprite { expect attributes(svg, "symbol", "viewbox") == ["0 0 24 24"] }
@@ -91,7 +106,8 @@ test "every icon's exported paths read back as the pixels that were judged" {
   var different = List<Text>()
   for icon in catalog.build() {
     pick = shrink(icon, :large)
-    drawing = match attributes(svg_text([pick], :strip), "path", "d").map(path => read_path(path)) {
+    drawing = match attributes(svg_text([by_name(pick)], :strip), "path", "d")
+        .map(path => read_path(path)) {
       [strokes] => Drawing { strokes }
       [body, strokes] => Drawing { strokes, fill: body }
       [cuts, body, strokes] => Drawing { strokes, fill: body, cuts }

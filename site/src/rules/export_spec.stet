@@ -3,21 +3,21 @@
 import ../catalog/icon { Icon }
 import ../drawing/geometry { path_data }
 import ./export { Format }
-import ./likeness { Thumbnail }
+import ./tray { Drawn }
 
 // An export doesn't escape names, and the catalog has none that would need it.
-pub spec fn has_plain_names(picks: [Thumbnail]) -> Bool {
-  every pick in picks {
-    not pick.icon.name.bytes.has('\n') and not pick.icon.name.bytes.has('"')
+pub spec fn has_plain_names(picks: [Drawn]) -> Bool {
+  every drawn in picks {
+    not drawn.thumbnail.icon.name.bytes.has('\n') and not drawn.thumbnail.icon.name.bytes.has('"')
   }
 }
 
 // Between the opening and closing tags there's one line for each pick, in order, and no other.
-pub spec fn spells_out(lines: [[u8]], picks: [Thumbnail], format: Format) -> Bool {
+pub spec fn spells_out(lines: [[u8]], picks: [Drawn], format: Format) -> Bool {
   lines.size == picks.size + 2
     and lines[0] == root_tag(picks.size, format)
     and lines[picks.size + 1] == "</svg>"
-    and every place, pick in picks { lines[place + 1] == element(pick.icon, place, format) }
+    and every place, drawn in picks { lines[place + 1] == element(drawn.thumbnail.icon, drawn.pick.label.id, place, format) }
 }
 
 // The first value that's in quotes on a line.
@@ -30,15 +30,15 @@ pub spec fn root_tag(count: Int, format: Format) -> [u8] {
   }
 }
 
-pub spec fn element(icon: Icon, place: Int, format: Format) -> [u8] {
+pub spec fn element(icon: Icon, id: Str, place: Int, format: Format) -> [u8] {
   pen = `fill="none" stroke="currentColor" stroke-width="2" stroke-linecap="round"`.bytes
     + ` stroke-linejoin="round">`
   match format {
-    :strip => "  <g id=\"icon-{icon.name}\" transform=\"translate({32 * place + 4} 4)\" ".bytes
+    :strip => "  <g id=\"{id}\" transform=\"translate({32 * place + 4} 4)\" ".bytes
       + pen
       + painting(icon)
       + "</g>"
-    :sprite => "  <symbol id=\"icon-{icon.name}\" viewBox=\"0 0 24 24\" ".bytes
+    :sprite => "  <symbol id=\"{id}\" viewBox=\"0 0 24 24\" ".bytes
       + pen
       + painting(icon)
       + "</symbol>"

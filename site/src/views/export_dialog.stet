@@ -10,12 +10,12 @@ import ./tool_button { ToolButton }
 
 table advice(format: Format) -> Str {
   :strip  => "The icons side by side, each in a named group, to paste into a drawing program."
-  :sprite => `Put this in a web page, and draw an icon with <svg><use href="#icon-NAME"/></svg>.`
+  :sprite => `Put this in a web page, and draw an icon with <svg><use href="#icon-LABEL"/></svg>.`
 }
 
 pub view ExportDialog(on.close) {
   var format = Format.strip
-  live text = svg_text(toolbar.pictures, @format)
+  live text = svg_text(toolbar.picks, @format)
   live file_name = "icons-{@format.name}.svg"
 
   <dialog.Dialog class="export" aria-label="Export the tray" on.close={on.close()}>

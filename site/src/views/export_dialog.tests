@@ -1,11 +1,7 @@
 import test_tabs { css }
-import ./helpers { open_with }
+import ./helpers { ids, ids_in, open_with, picked }
 
 with test_tabs
-
-fn names_in(svg: Str) -> Text {
-  svg.split_text(`id="icon-`).list()[1..].map(rest => rest.cut('"').0).join(" ")
-}
 
 test "what's copied is the tray as it stands, after a swap, a removal and a move" {
   set_time_limit(120s)
@@ -17,7 +13,8 @@ test "what's copied is the tray as it stands, after a swap, a removal and a move
   tab.click("Export SVG")
   expect tab.is_visible("Export 4 icons") and tab.count(css(".caution")) == 0
   tab.click(css("dialog button", text: "Copy"))
-  expect names_in(tab.copied() else "") == "moon sun plus file-minus"
+  expect ids_in(tab.copied() else "") == "moon sun file-plus file-minus"
+  expect (tab.copied() else "").lines()[3].ends_with(`><path d="M5 12L19 12M12 5L12 19"/></g>`)
 }
 
 test "a download is in the chosen format, and keeps icons that clash" {
@@ -28,9 +25,17 @@ test "a download is in the chosen format, and keeps icons that clash" {
   tab.click("Download")
   file = tab.downloads()[0]
   expect file.name == "icons-sprite.svg" and file.text().contains("<symbol")
-  expect names_in(file.text()) == "unlock lock"
+  expect ids_in(file.text()) == "unlock lock"
   tab.click("Close")
   expect not tab.is_visible("Download")
 }
 
 test "an empty tray has nothing to export" { expect open_with("").is_disabled("Export SVG") }
+
+test "an icon that was swapped out comes back under an id of its own" {
+  tab = open_with("file-plus file-minus")
+  tab.click("Fix all")
+  tab.click("Pick file-minus")
+  expect picked(tab) == "file-plus file-minus-badge file-minus"
+  expect ids(tab) == "file-plus file-minus file-minus-2"
+}

@@ -28,3 +28,23 @@ pub fn save_unheard(tab: BrowserTab, names: Str) {
 
   tab.store(:local, "tray", json.encode(saved), is_heard: false)
 }
+
+pub fn exported(tab: BrowserTab, format: Str) -> Text {
+  tab.click("Export SVG")
+  tab.click(format)
+  tab.click("Download")
+  tab.click("Close")
+  (tab.downloads().last() else panic("nothing was downloaded")).text()
+}
+
+// An export's ids, each without its "icon-".
+pub fn ids_in(svg: Str) -> Text {
+  svg.split_text(`id="icon-`).list()[1..].map(rest => rest.cut('"').0).join(" ")
+}
+
+// The ids that the tray has in both formats.
+pub fn ids(tab: BrowserTab) -> Text {
+  in_strip = ids_in(exported(tab, "Strip"))
+  expect ids_in(exported(tab, "Sprite")) == in_strip
+  in_strip
+}
