@@ -17,7 +17,9 @@ pub spec fn spells_out(lines: [[u8]], picks: [Drawn], format: Format) -> Bool {
   lines.size == picks.size + 2
     and lines[0] == root_tag(picks.size, format)
     and lines[picks.size + 1] == "</svg>"
-    and every place, drawn in picks { lines[place + 1] == element(drawn.thumbnail.icon, drawn.pick.label.id, place, format) }
+    and every place, drawn in picks {
+      lines[place + 1] == element(drawn.thumbnail.icon, drawn.pick.label.id, place, format)
+    }
 }
 
 // The first value that's in quotes on a line.
@@ -38,10 +40,8 @@ pub spec fn element(icon: Icon, id: Str, place: Int, format: Format) -> [u8] {
       + pen
       + painting(icon)
       + "</g>"
-    :sprite => "  <symbol id=\"{id}\" viewBox=\"0 0 24 24\" ".bytes
-      + pen
-      + painting(icon)
-      + "</symbol>"
+    :sprite =>
+      "  <symbol id=\"{id}\" viewBox=\"0 0 24 24\" ".bytes + pen + painting(icon) + "</symbol>"
   }
 }
 

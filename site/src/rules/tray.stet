@@ -1,7 +1,8 @@
 // The icons that have been picked, in order and with their labels.
 import json { Json }
+import unicode
 import ./alternatives { untangled }
-import ./label { Label, id_for, max_characters }
+import ./label { Label, Refusal, id_for, max_characters }
 import ./likeness { Strictness, Thumbnail }
 
 pub data Pick {
@@ -25,8 +26,8 @@ pub type Tray { pub readonly picks: List<Pick> }
     }
   }
 
-  // A pick keeps its label, and so its id.
-  claim every method {
+  // A pick keeps its label, and so its id, until it's renamed.
+  claim every method except [rename] {
     every before in old @picks {
       every after in @picks { after.token != before.token or after.label == before.label }
     }
@@ -111,6 +112,35 @@ fn Tray.free_label(self, name: Text) -> Label {
     if @picks.all(pick => pick.label.id != label.id) { return label }
     number += 1
   }
+}
+
+// The label that a pick would get from what's been typed.
+pub fn Tray.label_for(self, token: Text, typed: Str) -> Label {
+  label = Label(typed)
+  if @picks.first_where(pick => pick.token != token and pick.label.id == label.id) is some(other) {
+    fail Refusal.taken(other.label)
+  }
+
+  label
+}
+
+pub fn Tray.rename(edit self, token: Text, typed: Str) {
+  spec text = unicode.trim(typed)
+  spec is_free = every pick in old @picks { pick.token == token or id_for(text) != pick.label.id }
+  claim succeeds == (text.char_count() <= 40 and id_for(text) is not none and is_free)
+  claim @picks.size == old @picks.size
+  claim every place, pick in old @picks {
+    if succeeds and pick.token == token {
+      @picks[place] == Pick { ..pick, label: @picks[place].label }
+        and @picks[place].label.text == text
+    } else {
+      @picks[place] == pick
+    }
+  }
+
+  label = @label_for(token, typed)
+  place = @place_of(token) else return
+  @picks[place].label = label
 }
 
 pub fn Tray.remove(edit self, token: Text) {

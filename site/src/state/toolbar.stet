@@ -5,6 +5,7 @@ import storage
 import extra/undo
 import ../rules/alternatives { alternatives, would_a_swap_help }
 import ../rules/clashes { find_clashes, rival_of }
+import ../rules/label { Refusal }
 import ../rules/likeness { Strictness, Thumbnail, shrink }
 import ../rules/pixels { ToolbarSize }
 import ../rules/tray { Tray }
@@ -52,7 +53,14 @@ pub fn offers_for(token: Text) -> List<Thumbnail> {
 
 pub fn can_mend_by_hand() -> Bool { would_a_swap_help(@thumbnails, @pictures, @strictness) }
 
+pub fn refusal_of(token: Text, typed: Str) -> Refusal? {
+  _ = @saved.value.label_for(token, typed) catch refusal { return refusal }
+  none
+}
+
 pub fn add(name: Text) { change(it => it.add(page.uuid(), name)) }
+
+pub fn rename(token: Text, typed: Str) { change(it => it.rename(token, typed)) }
 
 pub fn remove(token: Text) { change(it => it.remove(token)) }
 
@@ -125,7 +133,7 @@ pub fn catch_up() {
   @settings.read_again()
 }
 
-fn change(make_change: fn(edit Tray)) {
+fn change<E>(make_change: fn(edit Tray) fails E) {
   catch_up()
   var changed = copy @saved.value
   make_change(edit changed)

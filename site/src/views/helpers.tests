@@ -1,5 +1,5 @@
 import json
-import test_tabs { BrowserTab, css, open_tab }
+import test_tabs { BrowserTab, css, open_tab, role }
 import ../rules/tray { Tray }
 
 // Opens the page with these icons in the tray. Their names are separated by spaces.
@@ -15,6 +15,18 @@ pub fn open_with(names: Str) -> BrowserTab {
 pub fn picked(tab: BrowserTab) -> Text { tab.texts(css(".pick .caption > :last-child")).join(" ") }
 
 pub fn labels(tab: BrowserTab) -> List<Text> { tab.texts(css(".pick .caption > :first-child")) }
+
+// Chooses an item from the menu of the pick that has this label.
+pub fn choose(tab: BrowserTab, item: Str, label: Str) {
+  tab.click("Change {label}")
+  tab.click(role(:menuitem, item))
+}
+
+pub fn rename(tab: BrowserTab, label: Str, typed: Str) {
+  choose(tab, "Rename", label)
+  tab.type(css(".pick input"), typed)
+  tab.press("enter")
+}
 
 pub fn saved_tray(tab: BrowserTab) -> Tray {
   json.try_decode<Tray>(tab.stored(:local, "tray") else "") else panic("no tray is saved")

@@ -29,6 +29,7 @@ h2 { flex: 1 }
 
 .picks > :global(li) {
   gap: 0;
+  max-width: 100%;
   padding: 0;
   border: 1px solid var(--rule);
   border-radius: 0.5rem;
@@ -40,18 +41,7 @@ h2 { flex: 1 }
   background: var(--orange-wash);
 }
 
-.pick { display: flex; align-items: center; gap: 0.3rem; font-size: 0.75rem; white-space: nowrap }
-
-.pick button {
-  display: grid;
-  place-content: center;
-  width: 1.5rem;
-  height: 1.8rem;
-  margin-left: -0.3rem;
-  color: var(--muted-foreground);
-}
-
-.pick button:hover { color: var(--foreground) }
+.picks > :global(li:has(form)) { width: 100% }
 
 @media (width < 62rem) {
   aside {

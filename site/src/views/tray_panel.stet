@@ -1,9 +1,7 @@
 import icons
 import extra/sortable { Sortable }
-import ../rules/tray { Drawn }
 import ../state/toolbar
-import ./caption { Caption }
-import ./glyph { Glyph }
+import ./chip { Chip }
 import ./preview { Preview }
 import ./tool_button { ToolButton }
 import ./warnings { Warnings }
@@ -66,20 +64,4 @@ view Picks() {
   >
     view row(drawn) { <Chip drawn={drawn}/> }
   </Sortable>
-}
-
-view Chip(drawn: Drawn) {
-  pick = drawn.pick
-
-  <span class="pick" class.clashing={toolbar.rival(pick.name) is not none}>
-    <Glyph icon={drawn.thumbnail.icon} size={18}/>
-    <Caption pick={pick}/>
-    <button
-      class="plain"
-      aria-label="Remove {pick.label.text}"
-      on.click={toolbar.remove(pick.token)}
-    >
-      <icons.Icon name={icons.x}/>
-    </button>
-  </span>
 }

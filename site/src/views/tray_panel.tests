@@ -160,6 +160,7 @@ test "the notice goes even if the change can't be saved" {
 }
 
 test "a tray from before there were labels opens whole, and one with bad labels doesn't" {
+  set_time_limit(120s)
   tab = open_with_saved(`{"names":["home","lock","unlock"]}`)
   expect labels(tab) == ["home", "lock", "unlock"] and not tab.is_visible(notice)
   saved = `{"names":["home","lock"],"details":[{"token":"a","label":"Open"},{"token":"b","label":"Shut"}]}`

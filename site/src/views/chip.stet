@@ -1,0 +1,47 @@
+import icons
+import widgets/menus
+import ../rules/tray { Drawn, Pick }
+import ../state/toolbar
+import ./caption { Caption }
+import ./glyph { Glyph }
+import ./rename_form { RenameForm }
+
+// One pick in the tray.
+pub view Chip(drawn: Drawn) {
+  var is_renaming = false
+
+  fn stop_renaming() {
+    @is_renaming = false
+    focus_pick(drawn.pick.token)
+  }
+
+  pick = drawn.pick
+
+  <div class="pick" class.clashing={toolbar.rival(pick.name) is not none}>
+    <Glyph icon={drawn.thumbnail.icon} size={18}/>
+    if @is_renaming {
+      <RenameForm pick={pick} on.close={stop_renaming()}/>
+    } else {
+      <Caption pick={pick}/>
+      <PickMenu pick={pick} on.rename={@is_renaming = true}/>
+      <button
+        class="plain tool"
+        aria-label="Remove {pick.label.text}"
+        on.click={toolbar.remove(pick.token)}
+      >
+        <icons.Icon name={icons.x}/>
+      </button>
+    }
+  </div>
+}
+
+pub fn focus_pick(token: Text) { Window.focus("pick-{token}") }
+
+view PickMenu(pick: Pick, on.rename) {
+  <menus.Menu id="pick-{pick.token}" class="plain tool" aria-label="Change {pick.label.text}">
+    view label() { <icons.Icon name={icons.ellipsis}/> }
+    <menus.MenuItem on.click={on.rename()}>
+      <icons.Icon name={icons.pencil}/>"Rename"
+    </menus.MenuItem>
+  </menus.Menu>
+}

@@ -1,0 +1,92 @@
+import test_tabs { BrowserTab, css, open_tab }
+import ./helpers { choose, ids, labels, open_with, picked, rename, save_unheard }
+
+with test_tabs
+
+fn refusal(tab: BrowserTab) -> Text { tab.texts(css(".refusal")).join("") }
+
+test "the id shows as a label is typed, Escape cancels, and Enter accepts in one step" {
+  set_time_limit(120s)
+  tab = open_with("file-plus folder")
+  choose(tab, "Rename", "folder")
+  expect tab.is_focused("Label for folder") and tab.value("Label for folder") == "folder"
+  tab.type("Label for folder", "Open it")
+  expect tab.texts(css(".id")) == ["icon-open-it"]
+  tab.press("escape")
+  expect labels(tab) == ["file-plus", "folder"] and tab.is_focused("Change folder")
+  rename(tab, "folder", "Open")
+  expect labels(tab) == ["file-plus", "Open"] and tab.is_focused("Change Open")
+  tab.click("Undo")
+  expect labels(tab) == ["file-plus", "folder"]
+  tab.click("Redo")
+  tab.reload()
+  expect picked(tab) == "file-plus folder" and ids(tab) == "file-plus open"
+}
+
+test "a bad label is refused with its reason, and adds no step to Undo" {
+  set_time_limit(120s)
+  tab = open_with("file-plus folder")
+  rename(tab, "file-plus", "New file")
+  tab.reload()
+  for (typed, why) in [
+    ("NEW_FILE!", "“New file” already has this id."),
+    ("???", "An id needs a letter from A to Z, or a digit from 0 to 9."),
+    ("保存", "An id needs a letter from A to Z, or a digit from 0 to 9."),
+    ("", "A label can't be empty."),
+    ("abcdefghijabcdefghijabcdefghijabcdefghijk", "A label can't be over 40 characters."),
+  ] {
+    rename(tab, "folder", typed)
+    expect refusal(tab) == why and tab.value("Label for folder") == typed
+    tab.click("Cancel renaming")
+    expect labels(tab) == ["New file", "folder"] and tab.is_disabled("Undo")
+  }
+}
+
+test "a good label shows as it was typed, and gives its id" {
+  set_time_limit(120s)
+  tab = open_with("file-plus folder")
+  rename(tab, "file-plus", "New file")
+  longest = "a".repeat(40)
+  rename(tab, "folder", longest)
+  expect ids(tab) == "new-file {longest}"
+  rename(tab, longest, "  Save as… ")
+  expect labels(tab) == ["New file", "Save as…"] and ids(tab) == "new-file save-as"
+  rename(tab, "Save as…", `Q&A <b>"x"`)
+  rename(tab, "New file", "new FILE")
+  expect labels(tab) == ["new FILE", `Q&A <b>"x"`] and ids(tab) == "new-file q-a-b-x"
+}
+
+test "keys that are typed in a label set off no shortcut, and don't move the pick" {
+  tab = open_with("file-plus folder")
+  choose(tab, "Rename", "folder")
+  tab.type("Label for folder", "")
+  for letter in ["e", "t", "space", "/", "left"] { tab.press(letter) }
+
+  expect tab.is_focused("Label for folder") and tab.count(css("dialog")) == 0
+  tab.click("Accept the label")
+  expect labels(tab) == ["file-plus", "et /"]
+}
+
+test "a new pick steers clear of the labels' ids, and keeps its own once they've gone" {
+  set_time_limit(120s)
+  tab = open_with("x eraser")
+  rename(tab, "x", "Trash")
+  rename(tab, "eraser", "trash 2")
+  tab.click("Pick trash")
+  expect labels(tab) == ["Trash", "trash 2", "trash-3"]
+  tab.click("Remove Trash")
+  tab.click("Remove trash 2")
+  expect ids(tab) == "trash-3"
+}
+
+test "a label is refused if its id has gone to a pick that this tab hadn't heard of" {
+  tab = open_with("sun")
+  choose(tab, "Rename", "sun")
+  tab.type("Label for sun", "Moon")
+  save_unheard(tab, "sun moon")
+  expect refusal(tab) == ""
+  tab.press("enter")
+  expect refusal(tab) == "“moon” already has this id."
+  tab.reload()
+  expect labels(tab) == ["sun", "moon"]
+}
