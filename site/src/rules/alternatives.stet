@@ -102,27 +102,54 @@ pub fn lost_keywords(candidate: Icon, original: Icon) -> List<Text> {
   original.keywords().filter(word => not candidate.has_keyword(word))
 }
 
-// Whether any pick that clashes has an alternative, exact or not.
-pub fn would_a_swap_help(catalog: [Thumbnail], picks: [Thumbnail], strictness: Strictness) -> Bool {
-  claim result == any place in 0..picks.size { can_be_mended(catalog, picks, place, strictness) }
+// What could be done about the pairs that clash.
+pub type Remedy = choose_by_hand | release | no_swap
 
-  for place, pick in picks {
-    if stands_apart(pick, picks, place, strictness) { continue }
-    if not alternatives(catalog, picks, place, strictness).is_empty() { return true }
+// Goes by which of the picks that clash have an alternative, exact or not.
+pub fn remedy(
+  catalog: [Thumbnail],
+  picks: [Thumbnail],
+  is_held: [Bool],
+  strictness: Strictness,
+) -> Remedy {
+  require is_held.size == picks.size
+  claim (result == :choose_by_hand) == any place in 0..picks.size {
+    not is_held[place] and can_be_mended(catalog, picks, place, strictness)
   }
 
-  false
+  claim (result != :no_swap)
+    == any place in 0..picks.size { can_be_mended(catalog, picks, place, strictness) }
+
+  var would_release_help = false
+  for place, pick in picks {
+    if is_held[place] and would_release_help { continue }
+    if stands_apart(pick, picks, place, strictness) { continue }
+    if alternatives(catalog, picks, place, strictness).is_empty() { continue }
+    if not is_held[place] { return :choose_by_hand }
+    would_release_help = true
+  }
+
+  if would_release_help { :release } else { :no_swap }
 }
 
-// Swaps each pick that clashes for an exact alternative, until none that clashes has one. It starts
-// from the end, so that of two look-alikes it's the earlier that stays.
+// Swaps each unheld pick that clashes for an exact alternative, until none that clashes has one. It
+// starts from the end, so that of two look-alikes it's the earlier that stays.
 pub fn untangled(
   catalog: [Thumbnail],
   picks: [Thumbnail],
+  is_held: [Bool],
   strictness: Strictness,
 ) -> List<Thumbnail> {
+  require is_held.size == picks.size
   claim is_fair_repair(result, picks, catalog, strictness)
-  claim every place in 0..result.size { is_settled(catalog, result, place, strictness) }
+  claim every place, pick in picks {
+    if is_held[place] { identical(result[place], pick) }
+  }
+
+  claim every place in 0..result.size {
+    is_held[place] or is_settled(catalog, result, place, strictness)
+  }
+
   claim terminates
 
   // No pick loses a keyword, or changes its style.
@@ -143,17 +170,26 @@ pub fn untangled(
   // An icon that's swapped out may have been all that blocked another's alternative.
   loop {
     invariant is_under_way(repaired, picks, is_original, catalog, strictness)
+    invariant every kept, pick in picks {
+      if is_held[kept] { identical(repaired[kept], pick) }
+    }
+
     decreases is_original.count_of(true)
 
     spec originals = is_original.count_of(true)
     var has_swapped = false
     for place in reverse 0..picks.size {
       invariant is_under_way(repaired, picks, is_original, catalog, strictness)
-      invariant is_original.count_of(true) <= originals - if has_swapped { 1 } else { 0 }
-      invariant has_swapped
-        or every done in place + 1..picks.size { is_settled(catalog, repaired, done, strictness) }
+      invariant every kept, pick in picks {
+        if is_held[kept] { identical(repaired[kept], pick) }
+      }
 
-      if stands_apart(repaired[place], repaired, place, strictness) { continue }
+      invariant is_original.count_of(true) <= originals - if has_swapped { 1 } else { 0 }
+      invariant has_swapped or every done in place + 1..picks.size {
+        is_held[done] or is_settled(catalog, repaired, done, strictness)
+      }
+
+      if is_held[place] or stands_apart(repaired[place], repaired, place, strictness) { continue }
       offers = alternatives(catalog, repaired, place, strictness)
       exact = offers.find_where(offer => is_exact(offer.icon, repaired[place].icon))
       prove if exact is none { is_settled(catalog, repaired, place, strictness) }

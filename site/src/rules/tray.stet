@@ -11,6 +11,7 @@ pub data Pick {
   // This is its icon's name.
   name: Text,
   label: Label,
+  is_held: Bool = false,
 }
 
 // A pick whose icon has been found in the catalog.
@@ -33,9 +34,26 @@ pub type Tray { pub readonly picks: List<Pick> }
     }
   }
 
+  // A held pick keeps its icon, and stays held until it's released.
+  claim every method {
+    every before in old @picks {
+      every after in @picks {
+        if after.token == before.token and before.is_held { after.name == before.name }
+      }
+    }
+  }
+
+  claim every method except [set_held] {
+    every before in old @picks {
+      every after in @picks {
+        after.token != before.token or after.is_held == before.is_held
+      }
+    }
+  }
+
 // A page from before there were labels saves only `names`, and can still read those.
 data Saved { names: List<Text>, details: List<Details>? = none }
-data Details { token: Text, label: Text }
+data Details { token: Text, label: Text, is_held: Bool = false }
 
 pub Tray is Json
 
@@ -43,7 +61,11 @@ pub Tray is StandIn {
   fn stand_in(self) -> Saved {
     Saved {
       names: @names(),
-      details: @picks.map(pick => Details { token: pick.token, label: pick.label.text }),
+      details: @picks.map(pick => Details {
+        token: pick.token,
+        label: pick.label.text,
+        is_held: pick.is_held,
+      }),
     }
   }
 
@@ -59,7 +81,7 @@ pub Tray is StandIn {
         pick => pick.name == name or pick.label.id == label.id or pick.token == detail.token
       )
       if is_repeat or label.text != detail.label { return none }
-      picks.push(Pick { token: detail.token, name, label })
+      picks.push(Pick { token: detail.token, name, label, is_held: detail.is_held })
     }
 
     Tray { picks }
@@ -143,23 +165,37 @@ pub fn Tray.rename(edit self, token: Text, typed: Str) {
   @picks[place].label = label
 }
 
+pub fn Tray.set_held(edit self, token: Text, is_held: Bool) {
+  claim @picks.size == old @picks.size
+  claim every place, pick in old @picks {
+    @picks[place] == if pick.token == token { Pick { ..pick, is_held } } else { pick }
+  }
+
+  place = @place_of(token) else return
+  @picks[place].is_held = is_held
+}
+
 pub fn Tray.remove(edit self, token: Text) {
   claim @picks == (old @picks).filter(pick => pick.token != token)
 
   @picks.retain(pick => pick.token != token)
 }
 
-// Gives a pick the icon `incoming`, unless that's in the tray already.
+// Gives a pick the icon `incoming`, unless the pick is held or the icon is in the tray already.
 pub fn Tray.swap(edit self, token: Text, incoming: Text) {
   spec is_free = every pick in old @picks { pick.name != incoming }
   claim @picks.size == old @picks.size
   claim every place, pick in old @picks {
     @picks[place]
-      == if pick.token == token and is_free { Pick { ..pick, name: incoming } } else { pick }
+      == if pick.token == token and not pick.is_held and is_free {
+        Pick { ..pick, name: incoming }
+      } else {
+        pick
+      }
   }
 
   place = @place_of(token) else return
-  if not @has_icon(incoming) { @picks[place].name = incoming }
+  if not (@picks[place].is_held or @has_icon(incoming)) { @picks[place].name = incoming }
 }
 
 // Moves a pick to just before `next`, or to the end if that isn't in the tray.
@@ -205,7 +241,7 @@ pub fn Tray.look_up(self, catalog: [Thumbnail]) -> List<Drawn> {
   found
 }
 
-// Swaps out every look-alike that has an exact alternative.
+// Swaps out every unheld look-alike that has an exact alternative.
 pub fn Tray.untangle(edit self, catalog: [Thumbnail], strictness: Strictness) {
   // No pick is lost, even one that the catalog lacks, and only its icon can change.
   claim @picks.size == old @picks.size
@@ -216,14 +252,16 @@ pub fn Tray.untangle(edit self, catalog: [Thumbnail], strictness: Strictness) {
 
   // Each of the others gives its place to what `untangled` chose for it.
   spec before = (old @look_up(catalog)).map(drawn => drawn.thumbnail)
-  claim every index, chosen in untangled(catalog, before, strictness) {
+  spec was_held = (old @look_up(catalog)).map(drawn => drawn.pick.is_held)
+  claim every index, chosen in untangled(catalog, before, was_held, strictness) {
     every place, pick in old @picks {
       if pick.name == before[index].icon.name { @picks[place].name == chosen.icon.name }
     }
   }
 
-  icons = @look_up(catalog).map(drawn => drawn.thumbnail)
-  repaired = untangled(catalog, icons, strictness)
+  found = @look_up(catalog)
+  icons = found.map(drawn => drawn.thumbnail)
+  repaired = untangled(catalog, icons, found.map(drawn => drawn.pick.is_held), strictness)
 
   // The picks have no repeats, and so neither has their repair.
   prove every later in 0..icons.size {

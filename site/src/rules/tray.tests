@@ -71,3 +71,15 @@ test "any tray of the old page's opens, labeled by name" (others: List<Text>) {
   tray = json.try_decode<Tray>(`{"names":` + json.encode(names) + `}`) else panic("it's unreadable")
   expect labels(tray) == tray.names() and tray.has_icon("sun") and tray.has_icon("moon")
 }
+
+test "a held pick can't be swapped, but can be renamed, moved and removed" {
+  var tray = Tray(["sun", "moon"])
+  tray.set_held("sun", true)
+  tray.rename("sun", "Day")
+  tray.move("sun", none)
+  tray.swap("sun", "star")
+  expect tray.names() == ["moon", "sun"] and labels(tray) == ["moon", "Day"]
+  expect json.try_decode<Tray>(json.encode(tray)) == tray
+  tray.remove("sun")
+  expect tray.names() == ["moon"]
+}

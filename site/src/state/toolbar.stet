@@ -3,7 +3,7 @@ import json { Json }
 import page
 import storage
 import extra/undo
-import ../rules/alternatives { alternatives, would_a_swap_help }
+import ../rules/alternatives { Remedy, alternatives, remedy }
 import ../rules/clashes { find_clashes, rival_of }
 import ../rules/label { Refusal }
 import ../rules/likeness { Strictness, Thumbnail, shrink }
@@ -51,7 +51,9 @@ pub fn offers_for(token: Text) -> List<Thumbnail> {
   alternatives(@thumbnails, @pictures, place, @strictness)
 }
 
-pub fn can_mend_by_hand() -> Bool { would_a_swap_help(@thumbnails, @pictures, @strictness) }
+pub fn find_remedy() -> Remedy {
+  remedy(@thumbnails, @pictures, @picks.map(drawn => drawn.pick.is_held), @strictness)
+}
 
 pub fn refusal_of(token: Text, typed: Str) -> Refusal? {
   _ = @saved.value.label_for(token, typed) catch refusal { return refusal }
@@ -61,6 +63,8 @@ pub fn refusal_of(token: Text, typed: Str) -> Refusal? {
 pub fn add(name: Text) { change(it => it.add(page.uuid(), name)) }
 
 pub fn rename(token: Text, typed: Str) { change(it => it.rename(token, typed)) }
+
+pub fn set_held(token: Text, is_held: Bool) { change(it => it.set_held(token, is_held)) }
 
 pub fn remove(token: Text) { change(it => it.remove(token)) }
 
@@ -81,7 +85,8 @@ pub fn swap(token: Text, incoming: Text) {
   }
 }
 
-// Swaps out every look-alike that has an exact alternative, as one step, and returns how many.
+// Swaps out every unheld look-alike that has an exact alternative, as one step, and returns how
+// many.
 pub fn untangle() -> Int {
   catch_up()
   var repaired = copy @saved.value

@@ -1,5 +1,8 @@
 .pick { display: flex; flex: 1; align-items: center; gap: 0.3rem; min-width: 0; font-size: 0.75rem }
 
+.pin { display: flex; flex: none; color: var(--blue) }
+.pin :global(svg) { fill: currentColor }
+
 .tool {
   display: grid;
   flex: none;

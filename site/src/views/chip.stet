@@ -23,6 +23,11 @@ pub view Chip(drawn: Drawn) {
       <RenameForm pick={pick} on.close={stop_renaming()}/>
     } else {
       <Caption pick={pick}/>
+      if pick.is_held {
+        <span class="pin" role="img" aria-label="Held" data-tip="Held, so its icon stays">
+          <icons.Icon name={icons.pin}/>
+        </span>
+      }
       <PickMenu pick={pick} on.rename={@is_renaming = true}/>
       <button
         class="plain tool"
@@ -42,6 +47,10 @@ view PickMenu(pick: Pick, on.rename) {
     view label() { <icons.Icon name={icons.ellipsis}/> }
     <menus.MenuItem on.click={on.rename()}>
       <icons.Icon name={icons.pencil}/>"Rename"
+    </menus.MenuItem>
+    <menus.MenuItem on.click={toolbar.set_held(pick.token, not pick.is_held)}>
+      <icons.Icon name={if pick.is_held { icons.pin_off } else { icons.pin }}/>
+      if pick.is_held { "Release" } else { "Hold" }
     </menus.MenuItem>
   </menus.Menu>
 }

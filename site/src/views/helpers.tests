@@ -16,6 +16,11 @@ pub fn picked(tab: BrowserTab) -> Text { tab.texts(css(".pick .caption > :last-c
 
 pub fn labels(tab: BrowserTab) -> List<Text> { tab.texts(css(".pick .caption > :first-child")) }
 
+// The labels of the picks that show as held.
+pub fn held(tab: BrowserTab) -> List<Text> {
+  tab.texts(css(`.pick:has([aria-label="Held"]) .caption > :first-child`))
+}
+
 // Chooses an item from the menu of the pick that has this label.
 pub fn choose(tab: BrowserTab, item: Str, label: Str) {
   tab.click("Change {label}")
@@ -39,6 +44,19 @@ pub fn save_unheard(tab: BrowserTab, names: Str) {
   for name in names.words() { saved.add(name, name) }
 
   tab.store(:local, "tray", json.encode(saved), is_heard: false)
+}
+
+// Opens file-plus and file-minus, and runs `prepare`. Then the tab misses the news that another has
+// renamed file-minus to "Remove page", and held it.
+pub fn open_missing_a_hold(prepare: fn(BrowserTab)) -> BrowserTab {
+  tab = open_with("file-plus file-minus")
+  prepare(tab)
+  var saved = saved_tray(tab)
+  token = copy saved.picks[1].token
+  saved.rename(token, "Remove page")
+  saved.set_held(token, true)
+  tab.store(:local, "tray", json.encode(saved), is_heard: false)
+  tab
 }
 
 pub fn exported(tab: BrowserTab, format: Str) -> Text {

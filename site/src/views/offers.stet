@@ -64,10 +64,10 @@ pub view FixAll() {
       return
     }
 
-    advice = if toolbar.can_mend_by_hand() {
-      "No alternative is exact, so choose one by hand."
-    } else {
-      "No swap would help. Try a larger size, or fewer icons."
+    advice = match toolbar.find_remedy() {
+      :choose_by_hand => "No alternative is exact, so choose one by hand."
+      :release => "Only held picks have alternatives, so release one."
+      :no_swap => "No swap would help. Try a larger size, or fewer icons."
     }
 
     rest = "{left.with_noun("pair is", "pairs are")} left. {advice}"

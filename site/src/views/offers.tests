@@ -1,5 +1,7 @@
 import test_tabs { BrowserTab, css, open_tab }
-import ./helpers { open_with, labels, picked, save_unheard, saved_tray }
+import ./helpers {
+  choose, held, labels, open_missing_a_hold, open_with, picked, save_unheard, saved_tray,
+}
 
 with test_tabs
 
@@ -176,4 +178,48 @@ test "a swapped pick keeps its label, which the tray and the cards show above th
   expect labels(tab) == ["file-plus", "file-minus", "circle-minus"]
   expect tab.texts(css(".pick small")) == ["circle-plus"]
   expect tab.texts(css(".clash .caption > *")) == ["file-plus", "circle-plus", "circle-minus"]
+}
+
+test "Fix all works around held picks, whose cards have Release in place of offers" {
+  set_time_limit(120s)
+  tab = open_tab("/")
+  for label in ["file-minus", "cloud-down", "circle-info"] { choose(tab, "Hold", label) }
+
+  expect tab.count(css(".clash")) == 3
+  tab.click("Fix all")
+  expect picked(tab)
+    == "file-plus-badge file-minus folder cloud-up-badge cloud-down magnifier circle-info clock"
+  expect tab.is_visible(
+    "Swapped 2 icons. 1 pair is left. No alternative is exact, so choose one by hand."
+  )
+  expect tab.texts(css(".half:first-child :is(h3, p, button)"))
+    == ["circle-info", "Held, so its icon stays", "Release"]
+  expect tab.is_visible("Swap clock for clock-solid")
+  tab.reload()
+  expect held(tab) == ["file-minus", "cloud-down", "circle-info"]
+}
+
+test "Fix all says to release one if both of a pair are held" {
+  set_time_limit(120s)
+  tab = open_with("file-plus file-minus")
+  choose(tab, "Hold", "file-plus")
+  choose(tab, "Hold", "file-minus")
+  tab.reload()
+  tab.click("Fix all")
+  expect picked(tab) == "file-plus file-minus" and tab.is_disabled("Undo")
+  expect tab.is_visible("1 pair is left. Only held picks have alternatives, so release one.")
+  tab.click("Release file-minus")
+  tab.click("Fix all")
+  expect picked(tab) == "file-plus file-minus-badge"
+}
+
+test "neither an offer nor Fix all swaps a pick whose hold this tab hadn't heard of" {
+  (control, after) = each(
+    ("Swap file-minus for file-minus-badge", "file-plus file-minus"),
+    ("Fix all", "file-plus-badge file-minus"),
+  )
+  tab = open_missing_a_hold(_ => {})
+  tab.click(control)
+  expect picked(tab) == after and saved_tray(tab).names().join(" ") == after
+  expect labels(tab) == ["file-plus", "Remove page"] and held(tab) == ["Remove page"]
 }

@@ -1,5 +1,5 @@
 import test_tabs { BrowserTab, css, open_tab }
-import ./helpers { labels, open_with, picked, save_unheard }
+import ./helpers { held, labels, open_with, picked, save_unheard }
 
 with test_tabs
 
@@ -162,7 +162,9 @@ test "the notice goes even if the change can't be saved" {
 test "a tray from before there were labels opens whole, and one with bad labels doesn't" {
   set_time_limit(120s)
   tab = open_with_saved(`{"names":["home","lock","unlock"]}`)
-  expect labels(tab) == ["home", "lock", "unlock"] and not tab.is_visible(notice)
+  expect labels(tab) == ["home", "lock", "unlock"]
+    and held(tab) == []
+    and not tab.is_visible(notice)
   saved = `{"names":["home","lock"],"details":[{"token":"a","label":"Open"},{"token":"b","label":"Shut"}]}`
   expect labels(open_with_saved(saved)) == ["Open", "Shut"]
   spoiled = open_with_saved(saved.replace("Shut", "open!"))

@@ -48,9 +48,20 @@ option { background: var(--sheet) }
   align-items: center;
   gap: 0.3rem;
   text-align: center;
+  outline: none;
 }
 
 h3 { margin: 0; font-size: 0.82rem }
+
+.held {
+  display: flex;
+  align-items: center;
+  gap: 0.25rem;
+  margin: 0;
+  color: var(--blue);
+  font-size: 0.72rem;
+  line-height: 1.25;
+}
 
 .percent {
   position: absolute;

@@ -74,9 +74,20 @@ view Side(place: Int, other_place: Int) {
   drawn = toolbar.picks.get(place) else return
   other = toolbar.pictures.get(other_place) else return
 
-  <div class="half">
+  <div class="half" tabindex="-1">
     <PixelLoupe thumbnail={drawn.thumbnail} other={other} side={toolbar.size.pixels}/>
     <h3><Caption pick={drawn.pick}/></h3>
-    <Offers token={drawn.pick.token} original={drawn.thumbnail.icon}/>
+    if drawn.pick.is_held {
+      <p class="held"><icons.Icon name={icons.pin}/>"Held, so its icon stays"</p>
+      <button
+        class="small"
+        aria-label="Release {drawn.pick.label.text}"
+        on.click={toolbar.set_held(drawn.pick.token, false)}
+      >
+        "Release"
+      </button>
+    } else {
+      <Offers token={drawn.pick.token} original={drawn.thumbnail.icon}/>
+    }
   </div>
 }
