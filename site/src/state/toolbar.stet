@@ -22,8 +22,10 @@ Settings is Json
 
 var history = undo.History<Tray>.new()
 
-// If the history outlived another tab's change, Undo would erase that change.
-live saved = storage.slot("tray", Tray(sample), on.outside_change: @history.clear())
+// This is the token of the pick that the gallery is choosing an icon for.
+var replacing: Text? = none
+
+live saved = storage.slot("tray", Tray(sample), on.outside_change: after_outside_change())
 live settings = storage.slot("settings", Settings {})
 
 pub live size = @settings.value.size
@@ -32,17 +34,30 @@ pub live thumbnails = finder.all_icons.map(icon => shrink(icon, @size))
 pub live picks = @saved.value.look_up(@thumbnails)
 pub live pictures = @picks.map(drawn => drawn.thumbnail)
 pub live warnings = find_clashes(@pictures, @strictness)
+
+pub live outgoing =
+  @picks.first_where(drawn => drawn.pick.token == @replacing and not drawn.pick.is_held)
+
 pub live can_undo = @history.can_undo()
 pub live can_redo = @history.can_redo()
 
 // An open tab keeps its tray if the saved text goes bad, or if a change can't be saved over that.
 pub live is_sample_standing_in = @saved.is_unreadable and @saved.found is none
 
-live rivals =
-  Map.of(@thumbnails, entry => (entry.icon.name, rival_of(entry, @pictures, @strictness)))
+live staying = @pictures.filter(picture => picture.icon.name != @outgoing?.pick.name)
 
-// Returns a pick that this icon looks like.
+live rivals =
+  Map.of(@thumbnails, entry => (entry.icon.name, rival_of(entry, @staying, @strictness)))
+
+live clashing = Set.of(@warnings.flat_map(clash => [
+  @picks[clash.first].pick.token,
+  @picks[clash.second].pick.token,
+]))
+
+// Returns a pick that this icon looks like, apart from one that's being replaced.
 pub fn rival(name: Text) -> Text? { @rivals.get(name) else none }
+
+pub fn is_clashing(token: Text) -> Bool { @clashing.has(token) }
 
 pub fn is_picked(name: Text) -> Bool { @saved.value.has_icon(name) }
 
@@ -85,6 +100,26 @@ pub fn swap(token: Text, incoming: Text) {
   }
 }
 
+pub fn start_replacing(token: Text) {
+  catch_up()
+  @replacing = token
+  if @outgoing is none { stop_replacing() }
+}
+
+pub fn stop_replacing() { @replacing = none }
+
+// It's too late if another tab has held the pick, or removed it.
+pub type Replacement = replaced | already_picked | too_late
+
+pub fn finish_replacing(incoming: Text) -> Replacement {
+  catch_up()
+  token = @replacing else return :too_late
+  if is_picked(incoming) { return :already_picked }
+  change(it => it.swap(token, incoming))
+  stop_replacing()
+  :replaced
+}
+
 // Swaps out every unheld look-alike that has an exact alternative, as one step, and returns how
 // many.
 pub fn untangle() -> Int {
@@ -113,13 +148,13 @@ pub fn load_sample() {
 pub fn step_back() {
   catch_up()
   var restored = copy @saved.value
-  if @history.undo(edit restored) { @saved.set(restored) }
+  if @history.undo(edit restored) { set_tray(restored) }
 }
 
 pub fn step_forward() {
   catch_up()
   var restored = copy @saved.value
-  if @history.redo(edit restored) { @saved.set(restored) }
+  if @history.redo(edit restored) { set_tray(restored) }
 }
 
 pub fn set_size(chosen: ToolbarSize) {
@@ -148,5 +183,21 @@ fn change<E>(make_change: fn(edit Tray) fails E) {
 fn save(changed: Tray) {
   if changed == @saved.value { return }
   @history.record(@saved.value)
+  set_tray(changed)
+}
+
+fn set_tray(changed: Tray) {
   @saved.set(changed)
+  after_change()
+}
+
+fn after_outside_change() {
+  // If the history outlived another tab's change, Undo would erase that change.
+  @history.clear()
+  after_change()
+}
+
+fn after_change() {
+  // Replace mustn't start up again when its pick is released, or brought back.
+  if @outgoing is none { stop_replacing() }
 }

@@ -5,6 +5,7 @@ import ../state/toolbar
 import ./caption { Caption }
 import ./glyph { Glyph }
 import ./rename_form { RenameForm }
+import ./replacing
 
 // One pick in the tray.
 pub view Chip(drawn: Drawn) {
@@ -17,7 +18,7 @@ pub view Chip(drawn: Drawn) {
 
   pick = drawn.pick
 
-  <div class="pick" class.clashing={toolbar.rival(pick.name) is not none}>
+  <div class="pick" class.clashing={toolbar.is_clashing(pick.token)}>
     <Glyph icon={drawn.thumbnail.icon} size={18}/>
     if @is_renaming {
       <RenameForm pick={pick} on.close={stop_renaming()}/>
@@ -51,6 +52,9 @@ view PickMenu(pick: Pick, on.rename) {
     <menus.MenuItem on.click={toolbar.set_held(pick.token, not pick.is_held)}>
       <icons.Icon name={if pick.is_held { icons.pin_off } else { icons.pin }}/>
       if pick.is_held { "Release" } else { "Hold" }
+    </menus.MenuItem>
+    <menus.MenuItem disabled={pick.is_held} on.click={replacing.start(pick.token)}>
+      <icons.Icon name={icons.replace}/>"Replace"
     </menus.MenuItem>
   </menus.Menu>
 }

@@ -10,8 +10,8 @@ header {
   display: flex;
   flex-wrap: wrap;
   align-items: center;
-  gap: 0.7rem 1rem;
-  padding: 1rem 1rem 0.75rem;
+  gap: 0.35rem 1rem;
+  padding: 1rem 1rem 0.35rem;
   border-bottom: 1px solid var(--rule);
 }
 
@@ -28,7 +28,16 @@ header {
 
 .field { width: 100%; height: 2.6rem; padding-left: 2.3rem }
 .found { margin: 0; color: var(--muted-foreground); font-variant-numeric: tabular-nums }
-.legend { flex-basis: 100%; margin: 0; color: var(--muted-foreground); font-size: 0.8rem }
+
+/* It's as tall as Replace's banner, so that the tiles stay put when that takes its place. */
+.legend {
+  flex-basis: 100%;
+  align-content: center;
+  min-height: 2.4rem;
+  margin: 0;
+  color: var(--muted-foreground);
+  font-size: 0.8rem;
+}
 
 .legend :global(svg) {
   display: inline;

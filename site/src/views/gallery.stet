@@ -5,6 +5,7 @@ import ../rules/search
 import ../state/finder
 import ../state/toolbar
 import ./glyph { Glyph }
+import ./replacing
 
 pub view Gallery() {
   task show_best_first {
@@ -13,18 +14,22 @@ pub view Gallery() {
     Window.scroll("results", 0, 0)
   }
 
-  <section class="gallery" aria-label="Icons">
+  <section id="gallery" class="gallery" aria-label="Icons">
     <header>
       <SearchField/>
       <p class="found" role="status">
         {finder.results.size.with_noun("icon", "icons")}
         if finder.is_ranked_by_shape { ", closest to your sketch first" }
       </p>
-      <p class="legend">
-        "Click an icon to add it to your tray. "
-        <icons.Icon name={icons.equal_approximately}/>
-        " marks a look-alike of one that's there."
-      </p>
+      if toolbar.outgoing is some(outgoing) {
+        <replacing.Banner outgoing={outgoing}/>
+      } else {
+        <p class="legend">
+          "Click an icon to add it to your tray. "
+          <icons.Icon name={icons.equal_approximately}/>
+          " marks a look-alike of one that's there."
+        </p>
+      }
     </header>
     <div id="results">
       if finder.results.is_empty() {
@@ -49,6 +54,7 @@ view SearchField() {
       id="search"
       class="field"
       aria-label="Search"
+      aria-describedby={if toolbar.outgoing is none { none } else { "replacing" }}
       placeholder="Search by meaning: delete, new file, upload…"
       no_options=""
       popup_class="completions"
@@ -63,8 +69,22 @@ view SearchField() {
 }
 
 view Tile(icon: Icon) {
+  var has_just_replaced = false
   live is_picked = toolbar.is_picked(icon.name)
   live rival = toolbar.rival(icon.name)
+
+  fn press(click_count: Int) {
+    // The second half of a double click would remove the pick that the first half replaced.
+    if @has_just_replaced and click_count > 1 { return }
+    @has_just_replaced = toolbar.outgoing is not none
+    if toolbar.outgoing is some(outgoing) {
+      replacing.finish(outgoing, icon.name)
+    } else if @is_picked {
+      toolbar.remove_icon(icon.name)
+    } else {
+      toolbar.add(icon.name)
+    }
+  }
 
   <button
     class="plain tile"
@@ -77,7 +97,7 @@ view Tile(icon: Icon) {
         icon.keywords().join(", ")
       }
     }
-    on.click={if @is_picked { toolbar.remove_icon(icon.name) } else { toolbar.add(icon.name) }}
+    on.click={press(event.click_count)}
   >
     <Glyph icon={icon} size={36}/>
     <span class="name">{icon.name}</span>

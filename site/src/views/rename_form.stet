@@ -15,7 +15,13 @@ pub view RenameForm(pick: Pick, on.close) {
     on.close()
   }
 
-  <form on.submit={accept()} on.keydown.escape={on.close()}>
+  fn cancel(escape: KeyEvent) {
+    // The page would take it to end a Replace as well.
+    escape.stop_propagation()
+    on.close()
+  }
+
+  <form on.submit={accept()} on.keydown.escape={cancel(event)}>
     <input
       aria-label="Label for {pick.name}"
       aria-describedby="id-{pick.token} refusal-{pick.token}"

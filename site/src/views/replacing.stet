@@ -1,0 +1,40 @@
+// Choosing another icon for a pick, from the gallery.
+import widgets/toasts
+import ../rules/tray { Drawn }
+import ../state/toolbar
+import ./chip { focus_pick }
+import ./glyph { Glyph }
+
+pub fn start(token: Text) {
+  toolbar.start_replacing(token)
+  if toolbar.outgoing is none { return }
+
+  // On a phone, the gallery is a screen away from the tray.
+  Window.focus("search")
+  Window.scroll_to("gallery")
+}
+
+pub fn cancel() {
+  focus_pick(toolbar.outgoing?.pick.token else return)
+  toolbar.stop_replacing()
+}
+
+pub fn finish(outgoing: Drawn, incoming: Text) {
+  match toolbar.finish_replacing(incoming) {
+    :replaced => focus_pick(outgoing.pick.token)
+    :already_picked =>
+      toasts.show("{incoming} is already in the tray. Choose another icon.", kind: :warning)
+    :too_late => toasts.show(
+      "“{outgoing.pick.label.text}” was held or removed in another tab, so it wasn't replaced.",
+      kind: :warning,
+    )
+  }
+}
+
+pub view Banner(outgoing: Drawn) {
+  <div class="replacing">
+    <Glyph icon={outgoing.thumbnail.icon} size={22}/>
+    <p id="replacing" role="status">"Choose an icon for " <b>{outgoing.pick.label.text}</b></p>
+    <button class="small" on.click={cancel()}>"Cancel"</button>
+  </div>
+}
