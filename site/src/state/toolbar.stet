@@ -3,6 +3,7 @@ import json { Json }
 import page
 import storage
 import extra/undo
+import ../catalog/icon { Icon }
 import ../rules/alternatives { Remedy, alternatives, remedy }
 import ../rules/clashes { find_clashes, rival_of }
 import ../rules/label { Refusal }
@@ -20,7 +21,12 @@ const sample: List<Text> = [
 data Settings { size: ToolbarSize = :small, strictness: Strictness = :normal }
 Settings is Json
 
+pub data Swap { label: Text, before: Icon, after: Icon }
+
 var history = undo.History<Tray>.new()
+
+// These are what Fix all did, if that's the tray's latest change.
+pub var swaps: List<Swap> = []
 
 // This is the token of the pick that the gallery is choosing an icon for.
 var replacing: Text? = none
@@ -126,14 +132,21 @@ pub fn untangle() -> Int {
   catch_up()
   var repaired = copy @saved.value
   repaired.untangle(@thumbnails, @strictness)
-  var swapped = 0
-  for place, pick in @saved.value.picks {
-    if repaired.picks[place].name != pick.name { swapped += 1 }
+  var made = List<Swap>()
+  for place, after in repaired.look_up(@thumbnails) {
+    before = @picks[place].thumbnail.icon
+    if after.pick.name != before.name {
+      made.push(Swap { label: after.pick.label.text, before, after: after.thumbnail.icon })
+    }
   }
 
+  if made.is_empty() { return 0 }
   save(repaired)
-  swapped
+  @swaps = made
+  @swaps.size
 }
+
+pub fn dismiss_swaps() { @swaps = [] }
 
 pub fn clear() {
   catch_up()
@@ -198,6 +211,8 @@ fn after_outside_change() {
 }
 
 fn after_change() {
+  dismiss_swaps()
+
   // Replace mustn't start up again when its pick is released, or brought back.
   if @outgoing is none { stop_replacing() }
 }

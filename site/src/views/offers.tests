@@ -207,10 +207,11 @@ test "Fix all says to release one if both of a pair are held" {
   tab.reload()
   tab.click("Fix all")
   expect picked(tab) == "file-plus file-minus" and tab.is_disabled("Undo")
+  expect tab.count(css(".swaps")) == 0
   expect tab.is_visible("1 pair is left. Only held picks have alternatives, so release one.")
   tab.click("Release file-minus")
   tab.click("Fix all")
-  expect picked(tab) == "file-plus file-minus-badge"
+  expect picked(tab) == "file-plus file-minus-badge" and tab.count(css(".swaps li")) == 1
 }
 
 test "neither an offer nor Fix all swaps a pick whose hold this tab hadn't heard of" {

@@ -5,6 +5,7 @@ import ../state/toolbar
 import ./caption { Caption }
 import ./offers { FixAll, Offers }
 import ./pixel_loupe { PixelLoupe }
+import ./swap_list { SwapList }
 
 // A large tray can have thousands of clashes, so their cards are drawn a few at a time.
 const cards_at_a_time = 6
@@ -14,6 +15,7 @@ pub view Warnings() {
 
   <section aria-label="Look-alikes">
     <Verdict/>
+    <SwapList/>
     if not toolbar.warnings.is_empty() {
       <p class="note">
         "Gray pixels are in both icons. " <b>"Orange"</b> " ones are all that tell them apart."
