@@ -6,7 +6,6 @@ import ./state/toolbar
 import ./views/export_dialog { ExportDialog }
 import ./views/facets { Facets }
 import ./views/gallery { Gallery }
-import ./views/replacing
 import ./views/sketch_pad { SketchPad }
 import ./views/tray_panel { TrayPanel }
 
@@ -37,10 +36,7 @@ view Page() {
     }
   }
 
-  <main
-    on.keydown.escape={replacing.cancel()}
-    on.keydown={if @listener.press(event, commands) is some(shortcut) { run(shortcut) }}
-  >
+  <main on.keydown={if @listener.press(event, commands) is some(shortcut) { run(shortcut) }}>
     <Sidebar/>
     <Gallery/>
     <WayToTray/>

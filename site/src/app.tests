@@ -1,5 +1,5 @@
-import test_tabs { css, open_tab }
-import ./views/helpers { open_with, picked }
+import test_tabs { BrowserTab, css, open_blank_tab, open_tab, wait }
+import ./views/helpers { held, labels, open_with, picked }
 
 with test_tabs
 
@@ -33,6 +33,59 @@ test "the page fits a phone, where a bar sums up the tray and leads to it" {
   expect tab.bounding_box(css(".to-tray")).y < 740.0
   tab.click("Tray: 8 icons, 3 pairs alike")
   expect tab.bounding_box(css("#tray")).y < 100.0
+}
+
+fn is_on_screen(tab: BrowserTab, target: Str, height: F64) -> Bool {
+  box = tab.bounding_box(target)
+  box.y >= 0.0 and box.y + box.height <= height
+}
+
+test "the sample's verdict shows without scrolling on a laptop" {
+  tab = open_tab("/")
+  tab.resize(1280, 800)
+  expect is_on_screen(tab, css(".verdict"), 800.0)
+  tab.click("Fix all")
+  expect is_on_screen(tab, css(".verdict"), 800.0) and is_on_screen(tab, css(".swaps"), 800.0)
+}
+
+test "a pick can be renamed, replaced and held by the keys alone" {
+  set_time_limit(120s)
+  tab = open_with("sun")
+  tab.focus("Change sun")
+  for pressed in "enter enter g o enter enter end enter h o m e".words() { tab.press(pressed) }
+
+  expect labels(tab) == ["go"] and tab.value("Search") == "home"
+  for pressed in "tab enter enter down enter".words() { tab.press(pressed) }
+
+  expect picked(tab) == "home" and held(tab) == ["go"]
+}
+
+// A tap that comes at once, in the same place as the last, would count as a double press.
+fn tap_in_turn(tab: BrowserTab, targets: [Text]) {
+  for target in targets {
+    tab.tap(target)
+    wait(1s)
+  }
+}
+
+test "on a phone, renaming and replacing bring what they need into view" {
+  set_time_limit(120s)
+  tab = open_blank_tab()
+  tab.add_touch_screen()
+  tab.resize(360, 740)
+  tab.visit("/")
+  widest = "W".repeat(40)
+  tap_in_turn(tab, ["Change clock", "Rename"])
+  tab.type("Label for clock", "{widest}W")
+  expect is_on_screen(tab, css(".pick form"), 740.0)
+  tab.type("Label for clock", widest)
+  tap_in_turn(tab, ["Accept the label", "Change {widest}", "Replace"])
+  expect is_on_screen(tab, css(".replacing"), 740.0) and not tab.overflows_horizontally(css("html"))
+  tab.tap("Pick user")
+  expect is_on_screen(tab, "Change {widest}", 740.0) and picked(tab).ends_with(" user")
+  tap_in_turn(tab, ["Change {widest}", "Hold", "Fix all"])
+  expect tab.count(css(".swaps li")) == 2
+  expect held(tab) == [widest] and not tab.overflows_horizontally(css("html"))
 }
 
 test "the page survives being used at random" {

@@ -11,6 +11,7 @@
   height: 1.8rem;
   margin-left: -0.3rem;
   color: var(--muted-foreground);
+  scroll-margin-block: 5rem;
 }
 
 .tool:hover { color: var(--foreground) }

@@ -45,7 +45,7 @@ pub fn focus_pick(token: Text) { Window.focus("pick-{token}") }
 
 view PickMenu(pick: Pick, on.rename) {
   <menus.Menu id="pick-{pick.token}" class="plain tool" aria-label="Change {pick.label.text}">
-    view label() { <icons.Icon name={icons.ellipsis}/> }
+    view label() { <icons.Icon name={icons.chevron_down}/> }
     <menus.MenuItem on.click={on.rename()}>
       <icons.Icon name={icons.pencil}/>"Rename"
     </menus.MenuItem>

@@ -16,14 +16,14 @@ pub view Gallery() {
 
   <section id="gallery" class="gallery" aria-label="Icons">
     <header>
+      // It goes above the search, whose suggestions would cover it.
+      if toolbar.outgoing is some(outgoing) { <replacing.Banner outgoing={outgoing}/> }
       <SearchField/>
       <p class="found" role="status">
         {finder.results.size.with_noun("icon", "icons")}
         if finder.is_ranked_by_shape { ", closest to your sketch first" }
       </p>
-      if toolbar.outgoing is some(outgoing) {
-        <replacing.Banner outgoing={outgoing}/>
-      } else {
+      if toolbar.outgoing is none {
         <p class="legend">
           "Click an icon to add it to your tray. "
           <icons.Icon name={icons.equal_approximately}/>

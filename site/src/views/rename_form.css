@@ -5,6 +5,7 @@ form {
   align-items: center;
   gap: 0.15rem;
   padding: 0.4rem 0.3rem 0.2rem 0.1rem;
+  scroll-margin-block: 5rem 0.5rem;
 }
 
 p { grid-column: 1 / -1; margin: 0; overflow-wrap: anywhere }

@@ -9,19 +9,20 @@ pub view RenameForm(pick: Pick, on.close) {
   var typed = pick.label.text
   live refusal = toolbar.refusal_of(pick.token, @typed)
 
+  // The browser only keeps the field in view, and not the lines below it.
+  task keep_in_view {
+    restart on @typed
+
+    Window.scroll_into_view("rename-{pick.token}")
+  }
+
   fn accept() {
     // If it's refused, the form stays, and already says why.
     toolbar.rename(pick.token, @typed) catch _ { return }
     on.close()
   }
 
-  fn cancel(escape: KeyEvent) {
-    // The page would take it to end a Replace as well.
-    escape.stop_propagation()
-    on.close()
-  }
-
-  <form on.submit={accept()} on.keydown.escape={cancel(event)}>
+  <form id="rename-{pick.token}" on.submit={accept()} on.keydown.escape={on.close()}>
     <input
       aria-label="Label for {pick.name}"
       aria-describedby="id-{pick.token} refusal-{pick.token}"

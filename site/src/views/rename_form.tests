@@ -90,3 +90,12 @@ test "a label is refused if its id has gone to a pick that this tab hadn't heard
   tab.reload()
   expect labels(tab) == ["sun", "moon"]
 }
+
+test "dragging across a label's text doesn't move its pick" {
+  set_time_limit(120s)
+  tab = open_with("sun moon")
+  choose(tab, "Rename", "moon")
+  tab.drag("Label for moon", css(".picks li", text: "sun"))
+  tab.click("Cancel renaming")
+  expect picked(tab) == "sun moon"
+}

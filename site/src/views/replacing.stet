@@ -1,4 +1,5 @@
 // Choosing another icon for a pick, from the gallery.
+import browser
 import widgets/toasts
 import ../rules/tray { Drawn }
 import ../state/toolbar
@@ -14,9 +15,25 @@ pub fn start(token: Text) {
   Window.scroll_to("gallery")
 }
 
-pub fn cancel() {
+fn cancel() {
   focus_pick(toolbar.outgoing?.pick.token else return)
   toolbar.stop_replacing()
+}
+
+// A plain handler would miss Escape whenever a tile's tooltip shows, since that takes the key
+// first.
+fn listen_for_escape() {
+  window.on_keydown(
+    press => if press.key == "Escape" and not is_escape_taken() { cancel() },
+    capture: true,
+  )
+}
+
+// Escape closes a dialog, a menu, the search's suggestions or a label's form before it ends
+// Replace.
+fn is_escape_taken() -> Bool {
+  document.query_selector("dialog, [role=menu], .completions [role=option], form:focus-within")
+    is not none
 }
 
 pub fn finish(outgoing: Drawn, incoming: Text) {
@@ -32,7 +49,7 @@ pub fn finish(outgoing: Drawn, incoming: Text) {
 }
 
 pub view Banner(outgoing: Drawn) {
-  <div class="replacing">
+  <div class="replacing" on.mount={listen_for_escape()}>
     <Glyph icon={outgoing.thumbnail.icon} size={22}/>
     <p id="replacing" role="status">"Choose an icon for " <b>{outgoing.pick.label.text}</b></p>
     <button class="small" on.click={cancel()}>"Cancel"</button>

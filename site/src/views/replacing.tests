@@ -1,4 +1,4 @@
-import test_tabs { BrowserTab, css, open_tab, role }
+import test_tabs { BrowserTab, css, open_tab, role, wait }
 import ./helpers {
   choose, held, ids, labels, open_missing_a_hold, open_with, picked, rename, saved_tray,
 }
@@ -52,21 +52,27 @@ test "a double click replaces a pick, and doesn't go on to remove it" {
   expect picked(tab) == "home" and labels(tab) == ["sun"]
 }
 
-test "Cancel or Escape ends Replace, but not an Escape that's meant for a label or a menu" {
+test "Cancel or Escape ends Replace, but not an Escape that's meant for something else" {
   set_time_limit(120s)
   tab = open_with("sun")
   choose(tab, "Replace", "sun")
   expect tab.is_focused("Search")
-  tab.click("Change sun")
+  tab.type("Search", "ho")
   tab.press("escape")
+  expect not tab.is_visible(css(".completions"))
+  for opener in ["Change sun", "Export SVG"] {
+    tab.click(opener)
+    tab.press("escape")
+  }
+
   choose(tab, "Rename", "sun")
   tab.press("escape")
   expect waiting_for(tab) == "sun"
   place = each("Search", "Pick home", "Cancel")
   if place == "Cancel" { tab.click(place) } else { tab.press_in(place, "escape") }
   expect waiting_for(tab) is none and tab.is_focused("Change sun")
-  tab.click("Pick moon")
-  expect picked(tab) == "sun moon"
+  tab.click("Pick home")
+  expect picked(tab) == "sun home"
 }
 
 test "Replace ends for good once its pick is held or removed, in either tab" {
@@ -109,4 +115,16 @@ test "Replace changes nothing if its pick was held without this tab's hearing" {
     and saved_tray(tab).names() == ["file-plus", "file-minus"]
   expect held(tab) == ["Remove page"] and waiting_for(tab) is none
   expect tab.is_visible("“file-minus” was held or removed in another tab, so it wasn't replaced.")
+}
+
+test "one Escape ends Replace even while a tile's tooltip shows" {
+  set_time_limit(120s)
+  tab = open_with("sun")
+  choose(tab, "Replace", "sun")
+  tab.type("Search", "home")
+  tab.hover("Pick home")
+  wait(1s)
+  expect tab.is_visible(role(:tooltip))
+  tab.press("escape")
+  expect waiting_for(tab) is none
 }
