@@ -194,14 +194,7 @@ pub fn untangled(
       exact = offers.find_where(offer => is_exact(offer.icon, repaired[place].icon))
       prove if exact is none { is_settled(catalog, repaired, place, strictness) }
       best = offers[exact else continue]
-
-      // This swap can't spoil an earlier one, since a clash goes both ways.
-      prove every pick in repaired {
-        do_clash(pick, best, strictness) == do_clash(best, pick, strictness)
-      } by {
-        clashes_are_mutual(pick, best, strictness)
-      }
-
+      proof a_swap_is_fair(repaired, picks, catalog, place, best, strictness)
       repaired[place] = best
       has_swapped = true
       spec is_original = is_original.with_item_at(place, false)
@@ -209,6 +202,37 @@ pub fn untangled(
 
     if not has_swapped { return repaired }
   }
+}
+
+// A repair is still fair once an icon that clashes has given way to an exact alternative.
+proof fn a_swap_is_fair(
+  repaired: [Thumbnail],
+  picks: [Thumbnail],
+  catalog: [Thumbnail],
+  place: Int,
+  best: Thumbnail,
+  strictness: Strictness,
+) {
+  require is_fair_repair(repaired, picks, catalog, strictness)
+  require 0 <= place < picks.size and not is_distinct(repaired[place], repaired, place, strictness)
+  require catalog.count_of(best) > 0 and is_alternative(best, repaired, place, strictness)
+  require loses_nothing(best.icon, repaired[place].icon)
+  claim is_fair_repair(repaired.with_item_at(place, best), picks, catalog, strictness)
+
+  // This swap can't spoil an earlier one, since a clash goes both ways.
+  claim every other, pick in repaired { other == place or not do_clash(pick, best, strictness) }
+
+  prove every pick in repaired {
+    do_clash(pick, best, strictness) == do_clash(best, pick, strictness)
+      and do_clash(pick, repaired[place], strictness) == do_clash(repaired[place], pick, strictness)
+  } by {
+    clashes_are_mutual(pick, best, strictness)
+    clashes_are_mutual(pick, repaired[place], strictness)
+  }
+
+  // No icon that was swapped in clashes, so this clash was there from the start.
+  prove identical(repaired[place], picks[place])
+  prove not is_distinct(picks[place], picks, place, strictness)
 }
 
 spec fn share_a_keyword(first: Icon, second: Icon) -> Bool {
