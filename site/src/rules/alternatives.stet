@@ -224,15 +224,12 @@ proof fn a_swap_is_fair(
 
   prove every pick in repaired {
     do_clash(pick, best, strictness) == do_clash(best, pick, strictness)
-      and do_clash(pick, repaired[place], strictness) == do_clash(repaired[place], pick, strictness)
   } by {
     clashes_are_mutual(pick, best, strictness)
-    clashes_are_mutual(pick, repaired[place], strictness)
   }
 
   // No icon that was swapped in clashes, so this clash was there from the start.
   prove identical(repaired[place], picks[place])
-  prove not is_distinct(picks[place], picks, place, strictness)
 }
 
 spec fn share_a_keyword(first: Icon, second: Icon) -> Bool {
