@@ -1,6 +1,7 @@
 #!/usr/bin/env node
 // Puts every icon in the tray, and has Chromium paint both the tray and the downloaded files. Each
-// exported icon has to match the one in the same place in the tray, pixel by pixel.
+// exported icon has to match the one in the same place in the tray, pixel by pixel. The labels are
+// as long as they may be and full of markup, and the files have to be well formed all the same.
 import assert from "node:assert/strict";
 import { withTab } from "./support/chromium.mjs";
 
@@ -22,6 +23,8 @@ await withTab(async (tab) => {
   for (const format of ["Strip", "Sprite"]) {
     await tab.click(format);
     files[format] = await tab.run(download);
+    const ids = names.map((_, place) => `icon-q-a-b-${place}`);
+    assert.deepEqual(await tab.run(readIds, files[format]), ids, format);
   }
 
   await tab.run(() => document.querySelector("dialog [aria-label=Close]").click());
@@ -49,7 +52,11 @@ await withTab(async (tab) => {
 // Saves the tray as another tab would, in the opposite of the gallery's order.
 function pickEverything() {
   const names = [...document.querySelectorAll(".tile .name")].map((it) => it.textContent).reverse();
-  const newValue = JSON.stringify({ names });
+  const details = names.map((token, place) => ({
+    token,
+    label: `Q&A <b>"${place}"`.padEnd(40, "<"),
+  }));
+  const newValue = JSON.stringify({ names, details });
   localStorage.setItem("tray", newValue);
   dispatchEvent(new StorageEvent("storage", { key: "tray", newValue, storageArea: localStorage }));
   return names;
@@ -62,6 +69,12 @@ function download() {
     URL.createObjectURL = (file) => (resolve(file.text()), "blob:");
     document.querySelector("dialog footer button").click();
   });
+}
+
+function readIds(file) {
+  const svg = new DOMParser().parseFromString(file, "image/svg+xml");
+  if (svg.querySelector("parsererror")) throw new Error("the export isn't well formed");
+  return [...svg.documentElement.children].map(({ id }) => id);
 }
 
 // For each icon, adds up how far the export's pixels are from the tray's, as a share of its ink.
