@@ -1,6 +1,7 @@
 import ../drawing/drawing { Drawing }
 
 pub type Build = shape | stroke | inset | badged
+pub type Style = outline | solid
 
 // What an icon looks like, which a search can ask for. It's no keyword, since up and down are both
 // arrows but say opposite things.
@@ -22,3 +23,5 @@ pub fn Icon.keywords(self) -> List<Text> { @meaning + @subject }
 pub fn Icon.has_keyword(self, word: Str) -> Bool { @meaning.has(word) or @subject.has(word) }
 
 pub fn Icon.is_solid(self) -> Bool { not @drawing.fill.is_empty() }
+
+pub fn Icon.style(self) -> Style { if @is_solid() { :solid } else { :outline } }

@@ -1,9 +1,11 @@
 // The icons that have been picked, in order and with their labels.
 import json { Json }
 import unicode
+import ../catalog/icon { Style }
 import ./alternatives { untangled }
 import ./label { Label, Refusal, id_for, max_characters }
 import ./likeness { Strictness, Thumbnail }
+import ./twins { icon_named, twin_of }
 
 pub data Pick {
   // This says which pick it is, in every tab, whatever becomes of its icon and its label.
@@ -16,6 +18,9 @@ pub data Pick {
 
 // A pick whose icon has been found in the catalog.
 pub data Drawn { pick: Pick, thumbnail: Thumbnail }
+
+// What a switch of style did. `left` has the labels of the picks that are still in the other style.
+pub data Switched { changed: Int, left: List<Label> }
 
 pub type Tray { pub readonly picks: List<Pick> }
   // No icon is in the tray twice, and no two picks share an id.
@@ -279,4 +284,52 @@ pub fn Tray.untangle(edit self, catalog: [Thumbnail], strictness: Strictness) {
     index = icons.find_where(own => own.icon.name == pick.name) else return pick
     Pick { ..pick, name: repaired[index].icon.name }
   })
+}
+
+// Gives each pick that's in the other style its twin, unless the pick is held or the twin is in the
+// tray already.
+pub fn Tray.switch_style(edit self, catalog: [Thumbnail], style: Style) -> Switched {
+  // Every pick keeps its place, its id and its keywords.
+  claim @picks.size == old @picks.size
+  claim every place, pick in old @picks {
+    @picks[place] == Pick { ..pick, name: @picks[place].name }
+      and icon_named(catalog, @picks[place].name)?.meaning
+        == icon_named(catalog, pick.name)?.meaning
+      and icon_named(catalog, @picks[place].name)?.subject
+        == icon_named(catalog, pick.name)?.subject
+  }
+
+  // Each pick that can have its twin gets it, and no other changes.
+  claim every place, pick in old @picks {
+    @picks[place].name == match twin_of(catalog, pick.name) {
+      some(twin)
+        if twin.style() == style
+          and not pick.is_held
+          and every other in old @picks { other.name != twin.name } => twin.name
+      else => pick.name
+    }
+  }
+
+  // The counts are true of the tray as it now stands.
+  claim result.changed
+    == range_list(0, @picks.size).count(place => @picks[place].name != (old @picks)[place].name)
+  claim result.left
+    == @picks
+      .filter(
+        pick => icon_named(catalog, pick.name) is some(icon)
+          and icon.is_solid() != (style == :solid)
+      )
+      .map(pick => pick.label)
+
+  switched = @picks.map(pick => {
+    twin = twin_of(catalog, pick.name) else return pick
+    if twin.style() != style or pick.is_held or @has_icon(twin.name) { return pick }
+    Pick { ..pick, name: twin.name }
+  })
+
+  changed = switched.count(pick => not @has_icon(pick.name))
+  @picks = switched
+  left =
+    @picks.filter(pick => icon_named(catalog, pick.name) is some(icon) and icon.style() != style)
+  Switched { changed, left: left.map(pick => pick.label) }
 }

@@ -83,3 +83,27 @@ test "a held pick can't be swapped, but can be renamed, moved and removed" {
   tray.remove("sun")
   expect tray.names() == ["moon"]
 }
+
+fn summary(switched: Switched) -> (Int, Text) {
+  (switched.changed, switched.left.map(label => label.text).join(" "))
+}
+
+test "a switch passes over a held pick, and one whose twin is in the tray, and counts them as left" {
+  icons = thumbnails_named("sun sun-solid moon moon-solid home home-solid plus")
+  var tray = Tray(["sun", "home-solid", "comet", "moon", "plus", "home"])
+  tray.set_held("sun", true)
+  expect summary(tray.switch_style(icons, :solid)) == (1, "sun plus home")
+  expect tray.names() == ["sun", "home-solid", "comet", "moon-solid", "plus", "home"]
+  tray.set_held("moon", true)
+  expect summary(tray.switch_style(icons, :outline)) == (0, "home-solid moon")
+  tray.remove("home")
+  expect summary(tray.switch_style(icons, :outline)) == (1, "moon")
+  expect tray.names() == ["sun", "home", "comet", "moon-solid", "plus"]
+  expect labels(tray) == ["sun", "home-solid", "comet", "moon", "plus"]
+}
+
+test "an empty tray has nothing to switch" {
+  var tray = Tray()
+  expect summary(tray.switch_style(thumbnails_named("sun sun-solid"), each(Style.solid, :outline)))
+    == (0, "")
+}
