@@ -24,3 +24,6 @@ h2, legend {
   letter-spacing: 0.07em;
   text-transform: uppercase;
 }
+
+/* A message can quote a label, which may be one long word. */
+.toast { overflow-wrap: anywhere }

@@ -46,6 +46,9 @@ test "the sample's verdict shows without scrolling on a laptop" {
   expect is_on_screen(tab, css(".verdict"), 800.0)
   tab.click("Fix all")
   expect is_on_screen(tab, css(".verdict"), 800.0) and is_on_screen(tab, css(".swaps"), 800.0)
+  tab.click("Undo")
+  tab.click("All solid")
+  expect is_on_screen(tab, css(".verdict"), 800.0)
 }
 
 test "a pick can be renamed, replaced and held by the keys alone" {
@@ -86,6 +89,25 @@ test "on a phone, renaming and replacing bring what they need into view" {
   tap_in_turn(tab, ["Change {widest}", "Hold", "Fix all"])
   expect tab.count(css(".swaps li")) == 2
   expect held(tab) == [widest] and not tab.overflows_horizontally(css("html"))
+}
+
+test "on a phone, a tap switches the style, and a message with long labels fits" {
+  set_time_limit(120s)
+  tab = open_blank_tab()
+  tab.add_touch_screen()
+  tab.resize(360, 740)
+  tab.visit("/")
+  widest = "W".repeat(40)
+  tap_in_turn(tab, ["Pick plus", "Change plus", "Rename"])
+  tab.type("Label for plus", widest)
+  tap_in_turn(tab, ["Accept the label", "All solid"])
+  expect tab.is_visible("8 icons changed. 1 is still outline: {widest}.")
+  box = tab.bounding_box(css(".toast"))
+  expect box.x >= 0.0 and box.x + box.width <= 360.0 and is_on_screen(tab, css(".toast"), 740.0)
+  expect not tab.overflows_horizontally(css(".toast"))
+    and not tab.overflows_horizontally(css("html"))
+  tab.tap("All outline")
+  expect picked(tab).ends_with(" clock plus")
 }
 
 test "the page survives being used at random" {

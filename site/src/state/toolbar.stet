@@ -3,13 +3,13 @@ import json { Json }
 import page
 import storage
 import extra/undo
-import ../catalog/icon { Icon }
+import ../catalog/icon { Icon, Style }
 import ../rules/alternatives { Remedy, alternatives, remedy }
 import ../rules/clashes { find_clashes, rival_of }
 import ../rules/label { Refusal }
 import ../rules/likeness { Strictness, Thumbnail, shrink }
 import ../rules/pixels { ToolbarSize }
-import ../rules/tray { Tray }
+import ../rules/tray { Switched, Tray }
 import ./finder
 
 // A first visit starts with a few look-alikes, so that there's something to try.
@@ -144,6 +144,14 @@ pub fn untangle() -> Int {
   save(repaired)
   @swaps = made
   @swaps.size
+}
+
+pub fn switch_style(style: Style) -> Switched {
+  catch_up()
+  var restyled = copy @saved.value
+  switched = restyled.switch_style(@thumbnails, style)
+  save(restyled)
+  switched
 }
 
 pub fn dismiss_swaps() { @swaps = [] }

@@ -3,6 +3,7 @@ import extra/sortable { Sortable }
 import ../state/toolbar
 import ./chip { Chip }
 import ./preview { Preview }
+import ./style_switch { StyleSwitch }
 import ./tool_button { ToolButton }
 import ./warnings { Warnings }
 
@@ -46,6 +47,7 @@ pub view TrayPanel(on.export) {
       </div>
     } else {
       <Preview/>
+      <StyleSwitch/>
       <Picks/>
       <Warnings/>
     }

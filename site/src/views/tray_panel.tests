@@ -82,6 +82,7 @@ test "every change starts from what another tab saved, even if this one hadn't h
     ("file-plus file-minus", "Remove file-plus"),
     ("file-plus file-minus", "Swap file-plus for file-plus-solid"),
     ("file-plus file-minus", "Fix all"),
+    ("file-plus file-minus", "All solid"),
     ("file-plus file-minus", "Empty the tray"),
     ("", "Load a sample toolbar"),
   )

@@ -1,0 +1,1 @@
+.styles { display: grid; grid-template-columns: 1fr 1fr; gap: 0.3rem }

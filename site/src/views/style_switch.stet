@@ -1,0 +1,44 @@
+import widgets/toasts
+import ../catalog/icon { Style }
+import ../rules/tray { Switched }
+import ../state/toolbar
+
+const labels_shown = 3
+
+pub view StyleSwitch() {
+  fn switch_to(style: Style) {
+    switched = toolbar.switch_style(style)
+
+    // A later toast never replaces a warning, so those would pile up as the styles are compared.
+    kind: toasts.Kind = if switched.left.is_empty() { :success } else { :info }
+    toasts.show(message(switched, style), kind: kind)
+  }
+
+  <div class="styles" role="group" aria-label="Switch the tray's style">
+    <button class="small" on.click={switch_to(:solid)}>"All solid"</button>
+    <button class="small" on.click={switch_to(:outline)}>"All outline"</button>
+  </div>
+}
+
+fn message(switched: Switched, style: Style) -> Text {
+  changed = if switched.changed == 0 {
+    "No icon"
+  } else {
+    switched.changed.with_noun("icon", "icons")
+  }
+
+  left = switched.left.size
+  if left == 0 { return "{changed} changed." }
+
+  other: Style = if style == :solid { :outline } else { :solid }
+  lead = if left > labels_shown { ", including" } else { ":" }
+  named = in_words(switched.left[..min(left, labels_shown)].map(label => label.text))
+  "{changed} changed. {left.with_noun("is", "are")} still {other.name}{lead} {named}."
+}
+
+fn in_words(labels: [Text]) -> Text {
+  require not labels.is_empty()
+
+  last = labels.size - 1
+  if last == 0 { labels[0] } else { "{labels[..last].join(", ")} and {labels[last]}" }
+}
