@@ -1,4 +1,9 @@
-main { display: grid; grid-template-columns: auto minmax(0, 1fr) 27rem; height: 100dvh }
+main {
+  --tray-width: 27rem;
+  display: grid;
+  grid-template-columns: auto minmax(0, 1fr) var(--tray-width);
+  height: 100dvh;
+}
 
 .sidebar {
   display: grid;
@@ -18,7 +23,12 @@ summary { color: var(--muted-foreground); font-weight: 400 }
 .to-tray { display: none }
 
 @media (width < 75rem) {
-  main { grid-template-columns: auto minmax(0, 1fr) 25rem }
+  main { --tray-width: 25rem }
+}
+
+/* Messages go beside the tray, and above the place where Stet says that a save has failed. */
+@media (width >= 62rem) {
+  main :global(.toasts) { --toasts-inset: auto calc(var(--tray-width) + 1rem) 4.5rem auto }
 }
 
 /* Where the tray no longer fits beside the gallery, it goes below, and a bar leads to it. */

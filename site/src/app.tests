@@ -51,6 +51,34 @@ test "the sample's verdict shows without scrolling on a laptop" {
   expect is_on_screen(tab, css(".verdict"), 800.0)
 }
 
+fn is_left_of_tray(tab: BrowserTab, target: Str) -> Bool {
+  box = tab.bounding_box(target)
+  box.x >= 0.0 and box.x + box.width <= tab.bounding_box(css("#tray")).x
+}
+
+test "no message covers a tray that's beside the gallery" {
+  set_time_limit(120s)
+  tab = open_with("lock unlock")
+  tab.click("Fix all")
+  tab.click("All solid")
+  expect tab.count(css(".toast")) == 2
+  for width in [992, 1199, 1280, 1920] {
+    tab.resize(width, 800)
+    expect is_left_of_tray(tab, css(".toasts")) and is_on_screen(tab, css(".toasts"), 800.0)
+  }
+}
+
+test "on a laptop, the notice of a failed save covers neither the tray nor a message" {
+  set_time_limit(120s)
+  tab = open_tab("/")
+  tab.resize(1280, 800)
+  tab.set_storage_full(true)
+  tab.click("All solid")
+  notice = css("[popover]", showing: "couldn't be saved")
+  expect is_left_of_tray(tab, notice)
+  expect is_on_screen(tab, css(".toast"), tab.bounding_box(notice).y)
+}
+
 test "a pick can be renamed, replaced and held by the keys alone" {
   set_time_limit(120s)
   tab = open_with("sun")
