@@ -17,5 +17,5 @@ h2 { color: inherit; font-size: 1.15rem; letter-spacing: -0.01em; text-transform
 }
 
 .caution { color: var(--orange) }
-.advice { margin: 0 0 0.75rem; color: var(--muted-foreground) }
+.advice { margin: 0 0 0.75rem; color: var(--muted-foreground); overflow-wrap: anywhere }
 footer { display: flex; justify-content: end; gap: 0.5rem }

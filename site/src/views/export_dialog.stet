@@ -8,9 +8,14 @@ import ../state/toolbar
 import ./glyph { Glyph }
 import ./tool_button { ToolButton }
 
-table advice(format: Format) -> Str {
-  :strip  => "The icons side by side, each in a named group, to paste into a drawing program."
-  :sprite => `Put this in a web page, and draw an icon with <svg><use href="#icon-LABEL"/></svg>.`
+// There's no first pick if the tray is emptied while the dialog is open.
+fn advice(format: Format, first_id: Text?) -> Text {
+  match (format, first_id) {
+    (:strip, _) => "The icons side by side, each in a named group, to paste into a drawing program."
+    (:sprite, some(id)) =>
+      `Put this in a web page, and draw an icon with <svg><use href="#` + id + `"/></svg>.`
+    (:sprite, none) => "Put this in a web page, and draw an icon by its id."
+  }
 }
 
 pub view ExportDialog(on.close) {
@@ -42,7 +47,7 @@ pub view ExportDialog(on.close) {
         view label(choice) { {choice.label} }
       </tabs.Tabs>
       <tabs.Panel id="formats">
-        <p class="advice">{advice(@format)}</p>
+        <p class="advice">{advice(@format, toolbar.picks.first()?.pick.label.id)}</p>
         <code_view.Code text={@text} language="xml" title={@file_name}/>
       </tabs.Panel>
       <footer>

@@ -1,5 +1,5 @@
-import test_tabs { css }
-import ./helpers { ids, ids_in, open_with, picked }
+import test_tabs { css, open_tab }
+import ./helpers { ids, ids_in, open_with, picked, rename }
 
 with test_tabs
 
@@ -38,4 +38,30 @@ test "an icon that was swapped out comes back under an id of its own" {
   tab.click("Pick file-minus")
   expect picked(tab) == "file-plus file-minus-badge file-minus"
   expect ids(tab) == "file-plus file-minus file-minus-2"
+}
+
+test "the Sprite's advice shows the id of whichever pick is first" {
+  set_time_limit(120s)
+  tab = open_with("lock home")
+  rename(tab, "lock", "Private files")
+  tab.click("Export SVG")
+  tab.click("Sprite")
+  expect tab.is_visible(
+    `Put this in a web page, and draw an icon with <svg><use href="#icon-private-files"/></svg>.`
+  )
+  other = open_tab("/")
+  other.click("Remove Private files")
+  expect tab.has_text(css(".advice"), `"#icon-home"`)
+  other.click("Remove home")
+  expect tab.is_visible("Put this in a web page, and draw an icon by its id.")
+}
+
+test "the Sprite's advice fits a phone, even with the widest id" {
+  set_time_limit(120s)
+  tab = open_with("lock")
+  rename(tab, "lock", "m".repeat(40))
+  tab.resize(360, 740)
+  tab.click("Export SVG")
+  tab.click("Sprite")
+  expect not tab.overflows_horizontally(css(".advice"))
 }
