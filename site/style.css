@@ -25,5 +25,5 @@ h2, legend {
   text-transform: uppercase;
 }
 
-/* A message can quote a label, which may be one long word. */
-.toast { overflow-wrap: anywhere }
+/* A message or a tooltip can quote a label, which may be one long word. */
+.toast, [role="tooltip"] { overflow-wrap: anywhere }

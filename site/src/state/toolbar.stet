@@ -55,13 +55,15 @@ live staying = @pictures.filter(picture => picture.icon.name != @outgoing?.pick.
 live rivals =
   Map.of(@thumbnails, entry => (entry.icon.name, rival_of(entry, @staying, @strictness)))
 
+live labels_by_icon = Map.of(@picks, drawn => (drawn.pick.name, drawn.pick.label.text))
+
 live clashing = Set.of(@warnings.flat_map(clash => [
   @picks[clash.first].pick.token,
   @picks[clash.second].pick.token,
 ]))
 
-// Returns a pick that this icon looks like, apart from one that's being replaced.
-pub fn rival(name: Text) -> Text? { @rivals.get(name) else none }
+// Returns the label of a pick that this icon looks like, apart from one that's being replaced.
+pub fn rival(name: Text) -> Text? { @labels_by_icon.get(try (@rivals.get(name) else none)) }
 
 pub fn is_clashing(token: Text) -> Bool { @clashing.has(token) }
 
