@@ -24,4 +24,6 @@ pub fn Icon.has_keyword(self, word: Str) -> Bool { @meaning.has(word) or @subjec
 
 pub fn Icon.is_solid(self) -> Bool { not @drawing.fill.is_empty() }
 
-pub fn Icon.style(self) -> Style { if @is_solid() { :solid } else { :outline } }
+pub fn Icon.style(self) -> Style {
+  if @is_solid() { :solid } else { :outline }
+}
