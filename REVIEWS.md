@@ -49,3 +49,70 @@ None of these is a bug, but each was seen and could hurt a user. The likeliest c
    was lost, 10 times in 10. And in a tab that has missed a change, "Load a sample toolbar" and Empty
    replace the other's picks, held ones too, though Undo brings them back. That took a staged miss,
    since a frozen tab and a cached page both caught up by themselves.
+
+## 2027-01-08, of 42f4428
+
+**One small bug was found.** This review looked where the one above didn't.
+
+### Bug: a pen's sketch can rank icons differently in two places
+
+**Input.** Open the page at 1280 by 800, with no search or facets. With a pen, draw a box in one
+stroke through (0, 0), (40, 0), (40, 43.4955), (0, 43.4955) and (0, 0), measured in pixels from the
+window's point (50, 150). Clear the pad, and draw the same from (150, 250.1). The pen was emulated,
+by `Input.dispatchMouseEvent` with `pointerType: "pen"`.
+
+**The right answer** is one ranking. SPEC.md says "A sketch ranks icons the same wherever on the pad
+it was drawn", and README.md says that this holds for the positions that a browser reports.
+
+**What it did.** The first ranking begins square, square-dots, square-solid. The second begins
+tablet, tablet-solid, square. In all, 271 of the 398 icons are in another place. It's the same after
+a reload, and whichever is drawn first.
+
+**How much it matters.** That box was sought out, but random strokes do it too: 1 of 40 wobbly
+loops, each drawn in three places. So did wobbly houses, boxes and folders on a tablet's grid, of
+44,704 units to 1,920 pixels. Of 1,662 such sketches, each in two places, the 45 likeliest were
+drawn on the page. The ranking changed for 23, its first ten for 7, and its first icon for 3, as
+from home to cloud. It was never seen when the sketch was moved by whole pixels. No hand repeats a
+sketch this closely, so a designer is unlikely to notice.
+
+### What else was tried
+
+All of it was on the built page, in Chromium, apart from the comparison of sizes, which called the
+rules. Pens and phones were emulated. No screen reader or drawing program was used.
+
+- A search for each of the 398 names and 245 keywords, 167 suggestions, and some fifty odd or very
+  long searches. All 256 sets of facets, with their counts, both with a search and without.
+- Ten rough shapes, drawn forward and backward. Two fingers, two buttons, a canceled stroke, a
+  dialog that opens during a stroke, and a scribble of 3,200 points.
+- 341 offers and 33 presses of Fix all, over all four sizes and three strictnesses. Each kept its
+  rules. At Normal, no pair that passes at one size is flagged at a larger one.
+- Copy, Download and selecting the text by hand, with up to 398 icons. The sprite in a page of its
+  own, both inline and as a linked file.
+- Storage that's blocked, bad saved settings, plain HTTP, 130 Undos, a key that's held down, and an
+  input method in a label.
+- Every outline icon and most solid ones by eye, dark mode, forced colors, a phone on its side, and
+  a window of 320 by 256.
+
+### For the owner to decide
+
+None of these is a bug, but each was seen and could hurt a user. The likeliest come first. The nine
+points above are still open.
+
+1. **Ctrl+Z after a stroke undoes the tray, and not the stroke.** Rename folder to "Open", draw on
+   the pad, and press Ctrl+Z. The stroke stays, and the label goes back to folder, and so does the
+   id. The list of shortcuts does say "Undo in the tray", but the designer is looking at the pad.
+2. **A label that's typed but not accepted isn't exported.** Choose Rename on folder, type "Open",
+   and click Export SVG. The tray's form still shows Open and icon-open, but the export has
+   icon-folder, with no warning.
+3. **Hiding the sprite wipes out its solid icons' details.** Paste it inside `<div hidden>`, as is
+   often done with sprites. Outlines still draw, but file-plus-solid and file-minus-solid become the
+   same blank page, and clock-solid a disc. A comment in the code knows this, but neither the advice
+   nor README.md says it. The advice's `<svg>` also has no size, so its icon is 150 pixels tall.
+4. **One word that no icon has empties a search.** "trash can", "zoom in", "save as" and "home icon"
+   find nothing, and nor do "checkmark" and "full screen". "solid home" finds home-solid, but
+   "home outline" finds nothing.
+5. **A stray touch spoils a sketch.** Draw a circle 60 pixels wide in one corner, and tap the far
+   one. Circle falls from first to 211th, until the pad's Undo. And while a palm that landed first
+   rests on the pad, a pen or a finger draws nothing.
+6. **Fix all says "Try a larger size" at 24 px,** which is the largest. That was with smile, frown,
+   heart and star, each in both styles.
