@@ -1,4 +1,5 @@
-import test_tabs { css, open_tab }
+import test_tabs { css, open_tab, wait }
+import ./helpers { choose, held, ids, labels, messages, open_with, picked, rename }
 
 with test_tabs
 
@@ -55,4 +56,40 @@ test "a solid tile is masked by its own cuts" {
   mask = tab.attribute(css("{tile} mask"), "id") else ""
   expect tab.attribute(css("{tile} mask path"), "d") == "M2 10L22 10"
   expect tab.attribute(css("{tile} path[mask]"), "mask") == "url(#{mask})"
+}
+
+test "a click in the gallery leaves a pick that's held or renamed, and says where to remove it" {
+  set_time_limit(120s)
+  tab = open_with("file home")
+  rename(tab, "file", "New")
+  choose(tab, "Hold", "New")
+  if each(false, true) { tab.double_click("Pick file") } else { tab.click("Pick file") }
+  expect labels(tab) == ["New", "home"] and held(tab) == ["New"]
+  expect messages(tab) == ["“New” is held, so you can only remove it in the tray."]
+  expect ids(tab) == "new home"
+  tab.click("Undo")
+  tab.click("Pick file")
+  expect labels(tab) == ["New", "home"] and held(tab) == []
+  expect messages(tab).last()
+    == "“New” has a label of its own, so you can only remove it in the tray."
+  tab.click("Pick home")
+  expect picked(tab) == "file"
+}
+
+test "a click in the gallery leaves a pick that Fix all has swapped" {
+  set_time_limit(120s)
+  tab = open_tab("/")
+  tab.click("Fix all")
+  tab.click("Pick file-minus-badge")
+  expect picked(tab).starts_with("file-plus file-minus-badge folder ")
+  expect ids(tab).starts_with("file-plus file-minus folder ")
+}
+
+test "a double click on a tile counts as one click" {
+  tab = open_with("sun")
+  tab.double_click("Pick bell")
+  expect picked(tab) == "sun bell"
+  wait(1s)
+  tab.double_click("Pick bell")
+  expect picked(tab) == "sun"
 }

@@ -21,6 +21,8 @@ pub fn held(tab: BrowserTab) -> List<Text> {
   tab.texts(css(`.pick:has([aria-label="Held"]) .caption > :first-child`))
 }
 
+pub fn messages(tab: BrowserTab) -> List<Text> { tab.texts(css(".toast > span")) }
+
 // Chooses an item from the menu of the pick that has this label.
 pub fn choose(tab: BrowserTab, item: Str, label: Str) {
   tab.click("Change {label}")
