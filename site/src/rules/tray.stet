@@ -56,6 +56,15 @@ pub type Tray { pub readonly picks: List<Pick> }
     }
   }
 
+  // Only `remove` can lose a pick that's held, or has a label of its own.
+  claim every method except [remove] {
+    every before in old @picks {
+      if before.is_held or before.label.text != before.name {
+        any after in @picks { after.token == before.token }
+      }
+    }
+  }
+
 // A page from before there were labels saves only `names`, and can still read those.
 data Saved { names: List<Text>, details: List<Details>? = none }
 data Details { token: Text, label: Text, is_held: Bool = false }
@@ -185,6 +194,9 @@ pub fn Tray.remove(edit self, token: Text) {
 
   @picks.retain(pick => pick.token != token)
 }
+
+// Removes whichever pick has this icon.
+pub fn Tray.unpick(edit self, name: Text) { @picks.retain(pick => pick.name != name) }
 
 // Gives a pick the icon `incoming`, unless the pick is held or the icon is in the tray already.
 pub fn Tray.swap(edit self, token: Text, incoming: Text) {

@@ -92,11 +92,7 @@ pub fn set_held(token: Text, is_held: Bool) { change(it => it.set_held(token, is
 pub fn remove(token: Text) { change(it => it.remove(token)) }
 
 // Removes whichever pick has this icon by now.
-pub fn remove_icon(name: Text) {
-  catch_up()
-  drawn = @picks.first_where(drawn => drawn.pick.name == name) else return
-  remove(drawn.pick.token)
-}
+pub fn unpick(name: Text) { change(it => it.unpick(name)) }
 
 pub fn move(token: Text, next: Text?) { change(it => it.move(token, next)) }
 

@@ -2,6 +2,7 @@ import icons
 import widgets/combobox
 import ../catalog/icon { Icon }
 import ../rules/search
+import ../rules/tray { Tray }
 import ../state/finder
 import ../state/toolbar
 import ./glyph { Glyph }
@@ -68,6 +69,19 @@ view SearchField() {
   </div>
 }
 
+fn click_tile(name: Text) {
+  // Tray's other methods never lose a pick that's held, or has a label of its own.
+  claim never uses Tray.remove
+
+  if toolbar.outgoing is some(outgoing) {
+    replacing.finish(outgoing, name)
+  } else if toolbar.is_picked(name) {
+    toolbar.unpick(name)
+  } else {
+    toolbar.add(name)
+  }
+}
+
 view Tile(icon: Icon) {
   var has_just_replaced = false
   live is_picked = toolbar.is_picked(icon.name)
@@ -77,13 +91,7 @@ view Tile(icon: Icon) {
     // The second half of a double click would remove the pick that the first half replaced.
     if @has_just_replaced and click_count > 1 { return }
     @has_just_replaced = toolbar.outgoing is not none
-    if toolbar.outgoing is some(outgoing) {
-      replacing.finish(outgoing, icon.name)
-    } else if @is_picked {
-      toolbar.remove_icon(icon.name)
-    } else {
-      toolbar.add(icon.name)
-    }
+    click_tile(icon.name)
   }
 
   <button
