@@ -195,8 +195,14 @@ pub fn Tray.remove(edit self, token: Text) {
   @picks.retain(pick => pick.token != token)
 }
 
-// Removes whichever pick has this icon.
-pub fn Tray.unpick(edit self, name: Text) { @picks.retain(pick => pick.name != name) }
+// Removes whichever pick has this icon, unless picking the icon again wouldn't bring back its hold
+// or its label.
+pub fn Tray.unpick(edit self, name: Text) {
+  claim @picks
+    == (old @picks).filter(pick => pick.name != name or pick.is_held or pick.label.text != name)
+
+  @picks.retain(pick => pick.name != name or pick.is_held or pick.label.text != name)
+}
 
 // Gives a pick the icon `incoming`, unless the pick is held or the icon is in the tray already.
 pub fn Tray.swap(edit self, token: Text, incoming: Text) {

@@ -9,7 +9,7 @@ import ../rules/clashes { find_clashes, rival_of }
 import ../rules/label { Refusal }
 import ../rules/likeness { Strictness, Thumbnail, shrink }
 import ../rules/pixels { ToolbarSize }
-import ../rules/tray { Switched, Tray }
+import ../rules/tray { Pick, Switched, Tray }
 import ./finder
 
 // A first visit starts with a few look-alikes, so that there's something to try.
@@ -92,7 +92,11 @@ pub fn set_held(token: Text, is_held: Bool) { change(it => it.set_held(token, is
 pub fn remove(token: Text) { change(it => it.remove(token)) }
 
 // Removes whichever pick has this icon by now.
-pub fn unpick(name: Text) { change(it => it.unpick(name)) }
+// Returns the pick that has this icon, if it had to stay.
+pub fn unpick(name: Text) -> Pick? {
+  change(it => it.unpick(name))
+  @saved.value.picks.first_where(pick => pick.name == name)
+}
 
 pub fn move(token: Text, next: Text?) { change(it => it.move(token, next)) }
 

@@ -1,5 +1,6 @@
 import icons
 import widgets/combobox
+import widgets/toasts
 import ../catalog/icon { Icon }
 import ../rules/search
 import ../rules/tray { Tray }
@@ -7,6 +8,8 @@ import ../state/finder
 import ../state/toolbar
 import ./glyph { Glyph }
 import ./replacing
+
+var last_clicked: Text? = none
 
 pub view Gallery() {
   task show_best_first {
@@ -69,30 +72,27 @@ view SearchField() {
   </div>
 }
 
-fn click_tile(name: Text) {
+fn click_tile(name: Text, click_count: Int) {
   // Tray's other methods never lose a pick that's held, or has a label of its own.
   claim never uses Tray.remove
 
+  // A double click counts once. Quick taps on two tiles can be numbered as one, and both count.
+  if click_count > 1 and @last_clicked == name { return }
+  @last_clicked = name
   if toolbar.outgoing is some(outgoing) {
     replacing.finish(outgoing, name)
   } else if toolbar.is_picked(name) {
-    toolbar.unpick(name)
+    kept = toolbar.unpick(name) else return
+    reason = if kept.is_held { "is held" } else { "has a label of its own" }
+    toasts.show("“{kept.label.text}” {reason}, so you can only remove it in the tray.")
   } else {
     toolbar.add(name)
   }
 }
 
 view Tile(icon: Icon) {
-  var has_just_replaced = false
   live is_picked = toolbar.is_picked(icon.name)
   live rival = toolbar.rival(icon.name)
-
-  fn press(click_count: Int) {
-    // The second half of a double click would remove the pick that the first half replaced.
-    if @has_just_replaced and click_count > 1 { return }
-    @has_just_replaced = toolbar.outgoing is not none
-    click_tile(icon.name)
-  }
 
   <button
     class="plain tile"
@@ -105,7 +105,7 @@ view Tile(icon: Icon) {
         icon.keywords().join(", ")
       }
     }
-    on.click={press(event.click_count)}
+    on.click={click_tile(icon.name, event.click_count)}
   >
     <Glyph icon={icon} size={36}/>
     <span class="name">{icon.name}</span>

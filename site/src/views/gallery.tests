@@ -1,5 +1,7 @@
 import test_tabs { css, open_tab, wait }
-import ./helpers { choose, held, ids, labels, messages, open_with, picked, rename }
+import ./helpers {
+  choose, held, ids, labels, messages, open_missing_a_hold, open_with, picked, rename,
+}
 
 with test_tabs
 
@@ -70,7 +72,7 @@ test "a click in the gallery leaves a pick that's held or renamed, and says wher
   tab.click("Undo")
   tab.click("Pick file")
   expect labels(tab) == ["New", "home"] and held(tab) == []
-  expect messages(tab).last()
+  expect messages(tab).first()
     == "“New” has a label of its own, so you can only remove it in the tray."
   tab.click("Pick home")
   expect picked(tab) == "file"
@@ -92,4 +94,26 @@ test "a double click on a tile counts as one click" {
   wait(1s)
   tab.double_click("Pick bell")
   expect picked(tab) == "sun"
+}
+
+test "a hold alone keeps a pick from a click, and so does a label that differs only in case" {
+  set_time_limit(120s)
+  tab = open_with("sun moon")
+  choose(tab, "Hold", "sun")
+  rename(tab, "moon", "Moon")
+  for name in ["sun", "moon"] { tab.click("Pick {name}") }
+
+  expect labels(tab) == ["sun", "Moon"]
+  choose(tab, "Release", "sun")
+  rename(tab, "Moon", "moon")
+  for name in ["sun", "moon"] { tab.click("Pick {name}") }
+
+  expect labels(tab) == []
+}
+
+test "a click in the gallery heeds a hold and a label that this tab hadn't heard of" {
+  tab = open_missing_a_hold(_ => {})
+  tab.click("Pick file-minus")
+  expect held(tab) == ["Remove page"]
+  expect messages(tab) == ["“Remove page” is held, so you can only remove it in the tray."]
 }
