@@ -1,4 +1,5 @@
 import test_tabs { BrowserTab, css, open_tab }
+import ./helpers { labels, rename }
 
 with test_tabs
 
@@ -169,4 +170,21 @@ test "a second finger is ignored, and an interrupted stroke is dropped" {
   expect ink(tab) == ""
   draw(tab, tick)
   expect tab.texts(css(".tile"))[0] == "check"
+}
+
+test "the keys undo and redo strokes until the tray is changed, and then leave the strokes" {
+  set_time_limit(120s)
+  tab = open_tab("/")
+  rename(tab, "folder", "Open")
+  renamed = labels(tab)
+  draw(tab, tick)
+  draw(tab, zigzag)
+  for _ in 0..3 { tab.press("ctrl+z") }
+
+  expect ink(tab) == "" and labels(tab) == renamed and renamed[2] == "Open"
+  tab.press("ctrl+shift+z")
+  expect ink(tab) == "M10 50h0L36 80L95 18"
+  tab.click("Pick bell")
+  tab.press("ctrl+z")
+  expect ink(tab) == "M10 50h0L36 80L95 18" and labels(tab) == renamed
 }
