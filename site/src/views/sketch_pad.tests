@@ -1,5 +1,6 @@
+import random
 import test_tabs { BrowserTab, css, open_tab }
-import ./helpers { labels, rename }
+import ./helpers { labels, picked, rename }
 
 with test_tabs
 
@@ -187,4 +188,77 @@ test "the keys undo and redo strokes until the tray is changed, and then leave t
   tab.click("Pick bell")
   tab.press("ctrl+z")
   expect ink(tab) == "M10 50h0L36 80L95 18" and labels(tab) == renamed
+}
+
+// What the pad or the tray should show now, and after each Undo or Redo.
+data Versions { now: Text, earlier: List<Text> = [], later: List<Text> = [] }
+
+fn Versions.change_to(edit self, shown: Text) {
+  if shown == @now { return }
+  @earlier.push(@now)
+  @now = shown
+  @later = []
+}
+
+fn Versions.undo(edit self) {
+  restored = @earlier.pop() else return
+  @later.push(@now)
+  @now = restored
+}
+
+fn Versions.redo(edit self) {
+  restored = @later.pop() else return
+  @earlier.push(@now)
+  @now = restored
+}
+
+// A short gallery makes each step quick.
+fn open_showing(word: Str) -> BrowserTab {
+  tab = open_tab("/")
+  tab.type("Search", word)
+  tab.click("Outline")
+  tab
+}
+
+test "in any run of changes, the keys act on whichever of the pad and the tray changed last" {
+  set_time_limit(300s)
+  tab = open_showing("home")
+  other = open_showing("bell")
+  var on_pad = Versions { now: "" }, in_tray = Versions { now: picked(tab) }
+  var is_pad_last = false, dice = random.new(1)
+  pad_steps: List<Text> = ["draw", "Sketch a house", "Clear sketch", "Undo on the pad"]
+  tray_steps: List<Text> = ["Pick home", "Undo", "Redo"]
+  steps = pad_steps + tray_steps + ["20 px", "All outline", "another tab"]
+  for _ in 0..160 {
+    step = steps[dice.below(steps.size)]
+    if step == "draw" {
+      draw(tab, tick)
+    } else if step == "another tab" {
+      other.click("Pick bell")
+    } else if tab.is_enabled(step) {
+      tab.click(step)
+    } else {
+      continue
+    }
+
+    match step {
+      "draw" | "Sketch a house" | "Clear sketch" => on_pad.change_to(ink(tab) else "")
+      "Undo on the pad" => on_pad.undo()
+      "Pick home" => in_tray.change_to(picked(tab))
+      "Undo" => in_tray.undo()
+      "Redo" => in_tray.redo()
+      "another tab" => in_tray = Versions { now: picked(tab) }
+      else => {}
+    }
+
+    if pad_steps.has(step) or tray_steps.has(step) { is_pad_last = pad_steps.has(step) }
+    for _ in 0..dice.below(3) {
+      edit last = if is_pad_last { on_pad } else { in_tray }
+      is_undo = dice.below(3) > 0
+      tab.press(if is_undo { "ctrl+z" } else { "ctrl+shift+z" })
+      if is_undo { last.undo() } else { last.redo() }
+    }
+
+    expect (step, ink(tab) else "", picked(tab)) == (step, on_pad.now, in_tray.now)
+  }
 }
