@@ -2,6 +2,8 @@ import icons
 import widgets/shortcuts { Command }
 import widgets/toasts
 import widgets/tooltips
+import ./state/finder
+import ./state/last_change
 import ./state/toolbar
 import ./views/export_dialog { ExportDialog }
 import ./views/facets { Facets }
@@ -18,8 +20,8 @@ const commands = [
   Command { id: Shortcut.search, label: "Search", keys: "/" },
   Command { id: Shortcut.tray, label: "Go to the tray", keys: "t" },
   Command { id: Shortcut.export, label: "Export", keys: "e" },
-  Command { id: Shortcut.undo, label: "Undo in the tray", keys: "mod+z" },
-  Command { id: Shortcut.redo, label: "Redo", keys: "mod+shift+z" },
+  Command { id: Shortcut.undo, label: "Undo in the sketch or the tray, whichever you changed last", keys: "mod+z" },
+  Command { id: Shortcut.redo, label: "Redo in the same one", keys: "mod+shift+z" },
 ]
 
 view Page() {
@@ -31,6 +33,8 @@ view Page() {
       :search => Window.focus("search")
       :tray => Window.focus("tray")
       :export => @is_exporting = not toolbar.picks.is_empty()
+      :undo if last_change.part == :sketch => finder.undo_sketch()
+      :redo if last_change.part == :sketch => finder.redo_sketch()
       :undo => toolbar.step_back()
       :redo => toolbar.step_forward()
     }

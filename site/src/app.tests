@@ -5,6 +5,9 @@ with test_tabs
 
 test "the shortcuts do what their list says" {
   tab = open_with("sun moon")
+  tab.click("Keyboard shortcuts")
+  expect tab.is_visible("Undo in the sketch or the tray, whichever you changed last")
+    and tab.is_visible("Redo in the same one")
   tab.press("ctrl+z")
   expect picked(tab) == "sun"
   tab.press("ctrl+shift+z")

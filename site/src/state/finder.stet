@@ -3,6 +3,7 @@ import extra/undo
 import ../catalog/catalog
 import ../rules/search { Facet }
 import ../rules/sketch { Candidate, Dot }
+import ./last_change
 
 pub live all_icons = catalog.build()
 
@@ -31,11 +32,20 @@ pub fn set_ticked(facet: Facet, is_ticked: Bool) {
   if is_ticked { @ticked.push(facet) }
 }
 
-pub fn add_stroke(stroke: [Dot]) { @sketches.change(edit @dots, it => it.extend(stroke)) }
+pub fn add_stroke(stroke: [Dot]) { replace_sketch(@dots + stroke) }
 
-pub fn replace_sketch(fresh: [Dot]) { @sketches.change(edit @dots, it => it = fresh) }
+pub fn replace_sketch(fresh: [Dot]) {
+  @sketches.change(edit @dots, it => it = fresh)
+  last_change.note(:sketch)
+}
 
-pub fn undo_sketch() { @sketches.undo(edit @dots) }
+pub fn undo_sketch() {
+  if @sketches.undo(edit @dots) { last_change.note(:sketch) }
+}
+
+pub fn redo_sketch() {
+  if @sketches.redo(edit @dots) { last_change.note(:sketch) }
+}
 
 pub fn show_all() {
   @query = ""

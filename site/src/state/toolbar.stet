@@ -11,6 +11,7 @@ import ../rules/likeness { Strictness, Thumbnail, shrink }
 import ../rules/pixels { ToolbarSize }
 import ../rules/tray { Pick, Switched, Tray }
 import ./finder
+import ./last_change
 
 // A first visit starts with a few look-alikes, so that there's something to try.
 const sample: List<Text> = [
@@ -211,6 +212,7 @@ fn save(changed: Tray) {
 
 fn set_tray(changed: Tray) {
   @saved.set(changed)
+  last_change.note(:tray)
   after_change()
 }
 

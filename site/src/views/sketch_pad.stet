@@ -1,3 +1,4 @@
+import browser
 import icons
 import ../drawing/geometry { Point }
 import ../rules/doodles { Doodle }
@@ -61,7 +62,13 @@ view Paper() {
 
   fn end(event: PointerEvent, is_kept: Bool) {
     if @pointer != event.id { return }
-    if is_kept { finder.add_stroke(@stroke) }
+    if is_kept {
+      finder.add_stroke(@stroke)
+
+      // Unlike a mouse, a finger leaves the focus in a field, which would keep Ctrl+Z for itself.
+      if document.active_element?.as<browser.HTMLElement>() is some(focused) { focused.blur() }
+    }
+
     @pointer = none
     @stroke = []
   }

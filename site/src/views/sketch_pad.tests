@@ -262,3 +262,15 @@ test "in any run of changes, the keys act on whichever of the pad and the tray c
     expect (step, ink(tab) else "", picked(tab)) == (step, on_pad.now, in_tray.now)
   }
 }
+
+test "Ctrl+Z takes back a finger's stroke, even if the search had the focus" {
+  set_time_limit(120s)
+  tab = open_tab("/")
+  tab.type("Search", "home")
+  tab.finger_down(pad, 20.0, 20.0)
+  tab.finger_move(pad, 20.0, 120.0)
+  tab.finger_up()
+  expect ink(tab) != ""
+  tab.press("ctrl+z")
+  expect ink(tab) == "" and tab.value("Search") == "home"
+}
