@@ -65,3 +65,15 @@ test "the Sprite's advice fits a phone, even with the widest id" {
   tab.click("Sprite")
   expect not tab.overflows_horizontally(css(".advice"))
 }
+
+test "the Sprite's advice warns against hiding it, and its example has the tray's size" {
+  tab = open_with("file-plus-solid clock-solid")
+  tab.click("20 px")
+  tab.click("Export SVG")
+  tab.click("Sprite")
+  expect tab.texts(css(".advice")) == [
+    "Put this in a web page as it is, since it takes no room. "
+      + "Don't hide it, or solid icons will lose their details. Draw an icon with "
+      + `<svg width="20" height="20"><use href="#icon-file-plus-solid"/></svg>.`,
+  ]
+}
