@@ -3,7 +3,7 @@
 // exported icon has to match the one in the same place in the tray, pixel by pixel. The labels are
 // as long as they may be and full of markup, and the files have to be well formed all the same.
 import assert from "node:assert/strict";
-import { withTab } from "./support/chromium.mjs";
+import { download, withTab } from "./support/chromium.mjs";
 
 // A share of an icon's ink. Chromium rounds a path's place as it smooths the edges, so even two
 // paintings of one path differ by up to 1.4%. Sharp corners in place of round ones give 8.7%.
@@ -60,15 +60,6 @@ function pickEverything() {
   localStorage.setItem("tray", newValue);
   dispatchEvent(new StorageEvent("storage", { key: "tray", newValue, storageArea: localStorage }));
   return names;
-}
-
-// Presses Download, and catches the file on its way to the disk.
-function download() {
-  return new Promise((resolve) => {
-    HTMLAnchorElement.prototype.click = () => {};
-    URL.createObjectURL = (file) => (resolve(file.text()), "blob:");
-    document.querySelector("dialog footer button").click();
-  });
 }
 
 function readIds(file) {

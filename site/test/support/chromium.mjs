@@ -35,6 +35,15 @@ export async function withTab(use) {
   }
 }
 
+// For `tab.run`. It presses Download, and catches the file on its way to the disk.
+export function download() {
+  return new Promise((resolve) => {
+    HTMLAnchorElement.prototype.click = () => {};
+    URL.createObjectURL = (file) => (resolve(file.text()), "blob:");
+    document.querySelector("dialog footer button").click();
+  });
+}
+
 function serveSite(request, response) {
   const { pathname } = new URL(request.url, "http://127.0.0.1");
   const file = join(process.env.SITE, pathname === "/" ? "index.html" : pathname);
