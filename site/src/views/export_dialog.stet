@@ -8,13 +8,16 @@ import ../state/toolbar
 import ./glyph { Glyph }
 import ./tool_button { ToolButton }
 
+const sprite_advice = "Put this in a web page as it is, since it takes no room. "
+  + "Don't hide it, or solid icons will lose their details."
+
 // There's no first pick if the tray is emptied while the dialog is open.
-fn advice(format: Format, first_id: Text?) -> Text {
+fn advice(format: Format, first_id: Text?, pixels: Int) -> Text {
   match (format, first_id) {
     (:strip, _) => "The icons side by side, each in a named group, to paste into a drawing program."
-    (:sprite, some(id)) =>
-      `Put this in a web page, and draw an icon with <svg><use href="#` + id + `"/></svg>.`
-    (:sprite, none) => "Put this in a web page, and draw an icon by its id."
+    (:sprite, some(id)) => "{sprite_advice} Draw an icon with "
+      + "<svg width=\"{pixels}\" height=\"{pixels}\"><use href=\"#{id}\"/></svg>."
+    (:sprite, none) => "{sprite_advice} Draw an icon by its id."
   }
 }
 
@@ -47,7 +50,9 @@ pub view ExportDialog(on.close) {
         view label(choice) { {choice.label} }
       </tabs.Tabs>
       <tabs.Panel id="formats">
-        <p class="advice">{advice(@format, toolbar.picks.first()?.pick.label.id)}</p>
+        <p class="advice">
+          {advice(@format, toolbar.picks.first()?.pick.label.id, toolbar.size.pixels)}
+        </p>
         <code_view.Code text={@text} language="xml" title={@file_name}/>
       </tabs.Panel>
       <footer>

@@ -47,13 +47,14 @@ test "the Sprite's advice shows the id of whichever pick is first" {
   tab.click("Export SVG")
   tab.click("Sprite")
   expect tab.is_visible(
-    `Put this in a web page, and draw an icon with <svg><use href="#icon-private-files"/></svg>.`
+    sprite_advice
+      + ` Draw an icon with <svg width="16" height="16"><use href="#icon-private-files"/></svg>.`
   )
   other = open_tab("/")
   other.click("Remove Private files")
   expect tab.has_text(css(".advice"), `"#icon-home"`)
   other.click("Remove home")
-  expect tab.is_visible("Put this in a web page, and draw an icon by its id.")
+  expect tab.is_visible("{sprite_advice} Draw an icon by its id.")
 }
 
 test "the Sprite's advice fits a phone, even with the widest id" {
