@@ -1,7 +1,7 @@
 import test_tabs { BrowserTab, css, open_tab }
 import ./helpers {
-  choose, exported, held, ids, labels, open_missing_a_hold, open_with, picked, rename, save_unheard,
-  saved_tray,
+  choose, exported, held, ids, labels, messages, open_missing_a_hold, open_with, picked, rename,
+  save_unheard, saved_tray,
 }
 
 with test_tabs
@@ -115,4 +115,15 @@ test "the buttons show just while the tray has picks, and work by the keys" {
   for pressed in "tab space".words() { tab.press(pressed) }
 
   expect picked(tab) == "sun" and tab.is_focused("All outline")
+}
+
+test "only the latest switch's message shows, and Undo takes it away" {
+  set_time_limit(120s)
+  tab = open_tab("/")
+  choose(tab, "Hold", "folder")
+  for style in "solid outline solid outline".words() { tab.click("All {style}") }
+
+  expect messages(tab) == ["7 icons changed."]
+  tab.click("Undo")
+  expect messages(tab) == []
 }
