@@ -14,13 +14,20 @@ import ./views/tray_panel { TrayPanel }
 // Nothing is saved by a tab that hasn't first read what the others saved.
 claim before Storage.set(_, _, _) { toolbar.catch_up called }
 
+// A plain toast can't be taken away, so it could outlast the tray that it speaks of.
+claim never uses toasts.show
+
 type Shortcut = search | tray | export | undo | redo
 
 const commands = [
   Command { id: Shortcut.search, label: "Search", keys: "/" },
   Command { id: Shortcut.tray, label: "Go to the tray", keys: "t" },
   Command { id: Shortcut.export, label: "Export", keys: "e" },
-  Command { id: Shortcut.undo, label: "Undo in the sketch or the tray, whichever you changed last", keys: "mod+z" },
+  Command {
+    id: Shortcut.undo,
+    label: "Undo in the sketch or the tray, whichever you changed last",
+    keys: "mod+z",
+  },
   Command { id: Shortcut.redo, label: "Redo in the same one", keys: "mod+shift+z" },
 ]
 

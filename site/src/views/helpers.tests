@@ -11,6 +11,14 @@ pub fn open_with(names: Str) -> BrowserTab {
   tab
 }
 
+// Opens the page with only the outlines that this word finds, which makes each step quick.
+pub fn open_showing(word: Str) -> BrowserTab {
+  tab = open_tab("/")
+  tab.type("Search", word)
+  tab.click("Outline")
+  tab
+}
+
 // The names of the tray's icons.
 pub fn picked(tab: BrowserTab) -> Text { tab.texts(css(".pick .caption > :last-child")).join(" ") }
 

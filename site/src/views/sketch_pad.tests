@@ -1,6 +1,6 @@
 import random
 import test_tabs { BrowserTab, css, open_tab }
-import ./helpers { labels, picked, rename }
+import ./helpers { labels, open_showing, picked, rename }
 
 with test_tabs
 
@@ -210,14 +210,6 @@ fn Versions.redo(edit self) {
   restored = @later.pop() else return
   @earlier.push(@now)
   @now = restored
-}
-
-// A short gallery makes each step quick.
-fn open_showing(word: Str) -> BrowserTab {
-  tab = open_tab("/")
-  tab.type("Search", word)
-  tab.click("Outline")
-  tab
 }
 
 test "in any run of changes, the keys act on whichever of the pad and the tray changed last" {
