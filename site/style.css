@@ -27,3 +27,6 @@ h2, legend {
 
 /* A message or a tooltip can quote a label, which may be one long word. */
 .toast, [role="tooltip"] { overflow-wrap: anywhere }
+
+/* A message has no button but its ×. state/message.stet says why there's an empty one. */
+.toast button:empty { display: none }

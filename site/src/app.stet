@@ -4,6 +4,7 @@ import widgets/toasts
 import widgets/tooltips
 import ./state/finder
 import ./state/last_change
+import ./state/message
 import ./state/toolbar
 import ./views/export_dialog { ExportDialog }
 import ./views/facets { Facets }
@@ -16,6 +17,7 @@ claim before Storage.set(_, _, _) { toolbar.catch_up called }
 
 // A plain toast can't be taken away, so it could outlast the tray that it speaks of.
 claim never uses toasts.show
+claim never uses toasts.show_with_button except [message.show]
 
 type Shortcut = search | tray | export | undo | redo
 

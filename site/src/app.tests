@@ -135,8 +135,7 @@ test "no message covers a tray that's beside the gallery" {
   set_time_limit(120s)
   tab = open_with("lock unlock")
   tab.click("Fix all")
-  tab.click("All solid")
-  expect tab.count(css(".toast")) == 2
+  expect tab.count(css(".toast")) == 1
   for width in [992, 1199, 1280, 1920] {
     tab.resize(width, 800)
     expect is_left_of_tray(tab, css(".toasts")) and is_on_screen(tab, css(".toasts"), 800.0)

@@ -35,6 +35,7 @@ var replacing: Text? = none
 live saved = storage.slot("tray", Tray(sample), on.outside_change: after_outside_change())
 live settings = storage.slot("settings", Settings {})
 
+pub live tray = @saved.value
 pub live size = @settings.value.size
 pub live strictness = @settings.value.strictness
 pub live thumbnails = finder.all_icons.map(icon => shrink(icon, @size))

@@ -1,10 +1,10 @@
 import icons
 import widgets/combobox
-import widgets/toasts
 import ../catalog/icon { Icon }
 import ../rules/search
 import ../rules/tray { Tray }
 import ../state/finder
+import ../state/message
 import ../state/toolbar
 import ./glyph { Glyph }
 import ./replacing
@@ -84,7 +84,7 @@ fn click_tile(name: Text, click_count: Int) {
   } else if toolbar.is_picked(name) {
     kept = toolbar.unpick(name) else return
     reason = if kept.is_held { "is held" } else { "has a label of its own" }
-    toasts.show("“{kept.label.text}” {reason}, so you can only remove it in the tray.")
+    message.show("“{kept.label.text}” {reason}, so you can only remove it in the tray.")
   } else {
     toolbar.add(name)
   }

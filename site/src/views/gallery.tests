@@ -72,8 +72,7 @@ test "a click in the gallery leaves a pick that's held or renamed, and says wher
   tab.click("Undo")
   tab.click("Pick file")
   expect labels(tab) == ["New", "home"] and held(tab) == []
-  expect messages(tab).first()
-    == "“New” has a label of its own, so you can only remove it in the tray."
+  expect messages(tab) == ["“New” has a label of its own, so you can only remove it in the tray."]
   tab.click("Pick home")
   expect picked(tab) == "file"
 }

@@ -1,7 +1,7 @@
 import icons
-import widgets/toasts
 import ../catalog/icon { Icon }
 import ../rules/alternatives { is_exact, lost_keywords, shared_keywords }
+import ../state/message
 import ../state/toolbar
 import ./glyph { Glyph }
 
@@ -60,7 +60,7 @@ pub view FixAll() {
     left = toolbar.warnings.size
     done = "Swapped {swapped.with_noun("icon", "icons")}."
     if left == 0 {
-      toasts.show(done, kind: :success)
+      message.show(done, kind: :success)
       return
     }
 
@@ -71,7 +71,7 @@ pub view FixAll() {
     }
 
     rest = "{left.with_noun("pair is", "pairs are")} left. {advice}"
-    toasts.show(if swapped == 0 { rest } else { "{done} {rest}" }, kind: :warning)
+    message.show(if swapped == 0 { rest } else { "{done} {rest}" }, kind: :warning)
   }
 
   <button class="small fix" on.click={fix_all()}>

@@ -1,7 +1,7 @@
 // Choosing another icon for a pick, from the gallery.
 import browser
-import widgets/toasts
 import ../rules/tray { Drawn }
+import ../state/message
 import ../state/toolbar
 import ./chip { focus_pick }
 import ./glyph { Glyph }
@@ -40,8 +40,8 @@ pub fn finish(outgoing: Drawn, incoming: Text) {
   match toolbar.finish_replacing(incoming) {
     :replaced => focus_pick(outgoing.pick.token)
     :already_picked =>
-      toasts.show("{incoming} is already in the tray. Choose another icon.", kind: :warning)
-    :too_late => toasts.show(
+      message.show("{incoming} is already in the tray. Choose another icon.", kind: :warning)
+    :too_late => message.show(
       "“{outgoing.pick.label.text}” was held or removed in another tab, so it wasn't replaced.",
       kind: :warning,
     )

@@ -1,6 +1,6 @@
-import widgets/toasts
 import ../catalog/icon { Style }
 import ../rules/tray { Switched }
+import ../state/message
 import ../state/toolbar
 
 const labels_shown = 3
@@ -8,10 +8,10 @@ const labels_shown = 3
 pub view StyleSwitch() {
   fn switch_to(style: Style) {
     switched = toolbar.switch_style(style)
-
-    // A later toast never replaces a warning, so those would pile up as the styles are compared.
-    kind: toasts.Kind = if switched.left.is_empty() { :success } else { :info }
-    toasts.show(message(switched, style), kind: kind)
+    message.show(
+      summary(switched, style),
+      kind: if switched.left.is_empty() { :success } else { :info },
+    )
   }
 
   <div class="styles" role="group" aria-label="Switch the tray's style">
@@ -20,7 +20,7 @@ pub view StyleSwitch() {
   </div>
 }
 
-fn message(switched: Switched, style: Style) -> Text {
+fn summary(switched: Switched, style: Style) -> Text {
   changed = if switched.changed == 0 {
     "No icon"
   } else {
