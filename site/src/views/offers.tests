@@ -1,6 +1,6 @@
 import test_tabs { BrowserTab, css, open_tab }
 import ./helpers {
-  choose, held, labels, open_missing_a_hold, open_with, picked, save_unheard, saved_tray,
+  choose, held, labels, messages, open_missing_a_hold, open_with, picked, save_unheard, saved_tray,
 }
 
 with test_tabs
@@ -223,4 +223,17 @@ test "neither an offer nor Fix all swaps a pick whose hold this tab hadn't heard
   tab.click(control)
   expect picked(tab) == after and saved_tray(tab).names().join(" ") == after
   expect labels(tab) == ["file-plus", "Remove page"] and held(tab) == ["Remove page"]
+}
+
+test "Fix all says to release a held pick that has an exact alternative" {
+  set_time_limit(120s)
+  tab = open_tab("/")
+  choose(tab, "Hold", "circle-info")
+  tab.click("Fix all")
+  expect messages(tab)
+    == ["Swapped 2 icons. 1 pair is left. Release circle-info, which has an exact alternative."]
+  tab.click("Release circle-info")
+  expect messages(tab) == []
+  tab.click("Fix all")
+  expect picked(tab).ends_with(" magnifier info clock") and tab.count(css(".clash")) == 0
 }
