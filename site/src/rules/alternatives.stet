@@ -120,6 +120,13 @@ pub fn remedy(
   claim (result != :no_swap)
     == any place in 0..picks.size { can_be_mended(catalog, picks, place, strictness) }
 
+  // Nobody is told to make do while a release would bring an exact alternative.
+  claim if result is :choose_by_hand | :no_swap {
+    every place in 0..picks.size {
+      not is_held[place] or is_settled(catalog, picks, place, strictness)
+    }
+  }
+
   var would_release_help = false
   for place, pick in picks {
     if is_held[place] and would_release_help { continue }
