@@ -103,9 +103,10 @@ pub fn lost_keywords(candidate: Icon, original: Icon) -> List<Text> {
 }
 
 // What could be done about the pairs that clash.
-pub type Remedy = choose_by_hand | release | no_swap
+pub type Remedy = release_for_exact(place: Int) | choose_by_hand | release | no_swap
 
-// Goes by which of the picks that clash have an alternative, exact or not.
+// Names the first held pick that clashes and has an exact alternative. If there's none, it goes by
+// which of the picks that clash have any alternative.
 pub fn remedy(
   catalog: [Thumbnail],
   picks: [Thumbnail],
@@ -113,18 +114,33 @@ pub fn remedy(
   strictness: Strictness,
 ) -> Remedy {
   require is_held.size == picks.size
-  claim (result == :choose_by_hand) == any place in 0..picks.size {
-    not is_held[place] and can_be_mended(catalog, picks, place, strictness)
+  spec are_held_settled = every place in 0..picks.size {
+    not is_held[place] or is_settled(catalog, picks, place, strictness)
   }
+
+  // No other advice is given while a release would bring an exact alternative.
+  claim (result is not :release_for_exact(_)) == are_held_settled
+  claim if result is :release_for_exact(first) {
+    0 <= first < picks.size
+      and is_held[first]
+      and not is_settled(catalog, picks, first, strictness)
+      and every place in 0..first {
+        not is_held[place] or is_settled(catalog, picks, place, strictness)
+      }
+  }
+
+  claim (result == :choose_by_hand)
+    == (are_held_settled and any place in 0..picks.size {
+      not is_held[place] and can_be_mended(catalog, picks, place, strictness)
+    })
 
   claim (result != :no_swap)
     == any place in 0..picks.size { can_be_mended(catalog, picks, place, strictness) }
 
-  // Nobody is told to make do while a release would bring an exact alternative.
-  claim if result is :choose_by_hand | :no_swap {
-    every place in 0..picks.size {
-      not is_held[place] or is_settled(catalog, picks, place, strictness)
-    }
+  for place, pick in picks {
+    if not is_held[place] or stands_apart(pick, picks, place, strictness) { continue }
+    offers = alternatives(catalog, picks, place, strictness)
+    if offers.any(offer => is_exact(offer.icon, pick.icon)) { return :release_for_exact(place) }
   }
 
   var would_release_help = false

@@ -1,6 +1,7 @@
 import test_tabs { BrowserTab, css, open_tab }
 import ./helpers {
-  choose, held, labels, messages, open_missing_a_hold, open_with, picked, save_unheard, saved_tray,
+  choose, held, labels, messages, open_missing_a_hold, open_with, picked, rename, save_unheard,
+  saved_tray,
 }
 
 with test_tabs
@@ -190,7 +191,7 @@ test "Fix all works around held picks, whose cards have Release in place of offe
   expect picked(tab)
     == "file-plus-badge file-minus folder cloud-up-badge cloud-down magnifier circle-info clock"
   expect tab.is_visible(
-    "Swapped 2 icons. 1 pair is left. No alternative is exact, so choose one by hand."
+    "Swapped 2 icons. 1 pair is left. Release circle-info, which has an exact alternative."
   )
   expect tab.texts(css(".half:first-child :is(h3, p, button)"))
     == ["circle-info", "Held, so its icon stays", "Release"]
@@ -208,7 +209,7 @@ test "Fix all says to release one if both of a pair are held" {
   tab.click("Fix all")
   expect picked(tab) == "file-plus file-minus" and tab.is_disabled("Undo")
   expect tab.count(css(".swaps")) == 0
-  expect tab.is_visible("1 pair is left. Only held picks have alternatives, so release one.")
+  expect tab.is_visible("1 pair is left. Release file-plus, which has an exact alternative.")
   tab.click("Release file-minus")
   tab.click("Fix all")
   expect picked(tab) == "file-plus file-minus-badge" and tab.count(css(".swaps li")) == 1
@@ -236,4 +237,19 @@ test "Fix all says to release a held pick that has an exact alternative" {
   expect messages(tab) == []
   tab.click("Fix all")
   expect picked(tab).ends_with(" magnifier info clock") and tab.count(css(".clash")) == 0
+}
+
+test "Fix all passes over held picks with no exact alternative, and gives the next one's label" {
+  set_time_limit(120s)
+  tab = open_with("lock unlock")
+  for label in ["lock", "unlock"] { choose(tab, "Hold", label) }
+
+  tab.click("Fix all")
+  expect messages(tab) == ["1 pair is left. Only held picks have alternatives, so release one."]
+  for name in ["clock", "circle-info"] { tab.click("Pick {name}") }
+
+  rename(tab, "circle-info", "About")
+  choose(tab, "Hold", "About")
+  tab.click("Fix all")
+  expect messages(tab) == ["2 pairs are left. Release About, which has an exact alternative."]
 }
