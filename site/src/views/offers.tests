@@ -253,3 +253,13 @@ test "Fix all passes over held picks with no exact alternative, and gives the ne
   tab.click("Fix all")
   expect messages(tab) == ["2 pairs are left. Release About, which has an exact alternative."]
 }
+
+const faces_and_shapes = "smile frown heart star smile-solid frown-solid heart-solid star-solid"
+
+test "at 24 px, Fix all suggests fewer icons and no larger size" {
+  set_time_limit(120s)
+  tab = open_with(faces_and_shapes)
+  tab.click("24 px")
+  tab.click("Fix all")
+  expect messages(tab) == ["2 pairs are left. No swap would help. Try fewer icons."]
+}
