@@ -263,3 +263,15 @@ test "at 24 px, Fix all suggests fewer icons and no larger size" {
   tab.click("Fix all")
   expect messages(tab) == ["2 pairs are left. No swap would help. Try fewer icons."]
 }
+
+test "Fix all suggests a larger size exactly when the page offers one" {
+  set_time_limit(120s)
+  tab = open_with(faces_and_shapes)
+  sizes = tab.texts(css(".segmented button"))
+  for size in sizes {
+    tab.click(size)
+    tab.click("Fix all")
+    expect tab.has_text(css(".toast"), "No swap would help.")
+    expect (size, tab.has_text(css(".toast"), "larger")) == (size, size != sizes.last())
+  }
+}
