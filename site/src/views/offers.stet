@@ -1,6 +1,7 @@
 import icons
 import ../catalog/icon { Icon }
 import ../rules/alternatives { is_exact, lost_keywords, shared_keywords }
+import ../rules/pixels { ToolbarSize }
 import ../state/message
 import ../state/toolbar
 import ./glyph { Glyph }
@@ -69,7 +70,9 @@ pub view FixAll() {
         "Release {toolbar.picks[place].pick.label.text}, which has an exact alternative."
       :choose_by_hand => "No alternative is exact, so choose one by hand."
       :release => "Only held picks have alternatives, so release one."
-      :no_swap => "No swap would help. Try a larger size, or fewer icons."
+      :no_swap if ToolbarSize.all.any(size => size.pixels > toolbar.size.pixels) =>
+        "No swap would help. Try a larger size, or fewer icons."
+      :no_swap => "No swap would help. Try fewer icons."
     }
 
     rest = "{left.with_noun("pair is", "pairs are")} left. {advice}"
