@@ -74,6 +74,21 @@ test "a sketch in half pixels ranks the same a tenth of a pixel away" {
   expect tab.texts(css(".tile")) == ranking
 }
 
+test "a box whose height is all but a half pixel ranks the same wherever it's drawn" {
+  set_time_limit(120s)
+  box = [(0.0, 0.0), (40.0, 0.0), (40.0, 43.4955), (0.0, 43.4955), (0.0, 0.0)]
+  tab = open_tab("/")
+  var rankings = Set<List<Text>>()
+  for (across, down) in [(30.0, 30.0), (130.0, 130.1), (130.3, 130.3)] {
+    draw(tab, box, across: across, down: down)
+    rankings.add(tab.texts(css(".tile")))
+    tab.click("Clear sketch")
+  }
+
+  expect rankings.size == 1
+  for ranking in rankings { expect ranking.size == 398 and ranking[0] != "file" }
+}
+
 // A pointer moves by the screen's own pixels, and a zoomed or dense screen has `density` of those
 // to each of the page's. The coil's dots land on many fractions of a pixel.
 test "on any screen, the same motion ranks the icons the same wherever it's made" {
