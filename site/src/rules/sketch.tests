@@ -1,3 +1,4 @@
+import random
 import ../catalog/catalog
 import ../drawing/geometry { Spot, flattened }
 import ../drawing/notation { figure }
@@ -55,6 +56,29 @@ test "a diagonal that's drawn a pixel at a time is still a diagonal" {
 
   candidates = icons_named("hash grid plus x").map(icon => Candidate(icon))
   expect ranked(candidates, sketch)[0].icon.name == "x"
+}
+
+fn score_of_hook(candidate: Candidate, length: F64, shift: F64) -> F64 {
+  corners = [(0.0, 0.0), (length, 9.0), (20.0, -length)]
+  sketch = List.filled_by(corners.size, index => {
+    (x, y) = corners[index]
+    nearest_dot(Point { x: x + shift, y: y + shift }, starts_stroke: index == 0)
+  })
+
+  ranked([candidate], sketch)[0].score
+}
+
+// These sums are exact, so the sketches differ by nothing but their shift.
+test "whatever fraction of a pixel a line ends on, no shift changes a sketch's score" {
+  set_time_limit(120s)
+  candidate = Candidate(icons_named("check")[0])
+  var dice = random.new(1)
+  for fraction in 0..8192 {
+    length = 12.0 + F64(fraction) / 8192.0
+    shift = F64(dice.below(200 << 30)) / F64(1 << 30)
+    expect (length, shift, score_of_hook(candidate, length, shift))
+      == (length, shift, score_of_hook(candidate, length, 0.0))
+  }
 }
 
 test "a tap that trembles within its pixel is no line" {
