@@ -1,7 +1,7 @@
 // Ready-made sketches, which show what the pad does and work without a pointer.
 import ../drawing/geometry { flattened }
 import ../drawing/notation { figure }
-import ./sketch { Dot, nearest_dot }
+import ./sketch { Dot }
 
 pub table Doodle | strokes: Str {
   house          | "48,108 ~-9 118,40 ~12 188,104 ~-8 180,188 ~7 54,184 ~-8 50,102"
@@ -14,10 +14,10 @@ pub fn Doodle.dots(self) -> List<Dot> {
   var dots = List<Dot>()
   for index, line in lines {
     if index == 0 or lines[index - 1].to != line.from {
-      dots.push(nearest_dot(line.from, starts_stroke: true))
+      dots.push(Dot { place: line.from, starts_stroke: true })
     }
 
-    dots.push(nearest_dot(line.to))
+    dots.push(Dot { place: line.to })
   }
 
   dots

@@ -5,26 +5,25 @@ import ./shape { Shape }
 
 const steps_per_pixel = 1024
 
-// A place that the pen passed, in steps from the pad's corner. A sketch is a list of these.
-pub data Dot { x: i32, y: i32, starts_stroke: Bool = false }
+// A place that the pen passed, in pixels from the pad's corner. It's just as the browser reported
+// it, since rounding it would make a sketch's shape depend on its place. A sketch is a list of
+// these.
+pub data Dot { place: Point, starts_stroke: Bool = false }
 
-pub fn nearest_dot(point: Point, starts_stroke: Bool = false) -> Dot {
-  Dot { x: steps(point.x), y: steps(point.y), starts_stroke }
-}
-
-fn steps(pixels: F64) -> i32 {
-  i32((pixels * F64(steps_per_pixel)).round().to_int_clamped(i32.min_value(), i32.max_value()))
+pub fn whole_pixels(distance: F64) -> Int {
+  steps = (distance * F64(steps_per_pixel)).round().to_int_clamped(i32.min_value(), i32.max_value())
+  pixels_in(steps)
 }
 
 // Many screens put dots just half a pixel apart, and the browser's figures are slightly off. So
 // this rounds up from a little under a half, where that error can't tip it.
-pub fn whole_pixels(distance: Int) -> Int {
+fn pixels_in(steps: Int) -> Int {
   // A distance that's within two steps of so many half pixels rounds just as those would.
   claim every halves: Int {
-    if -2 <= distance - halves * 512 <= 2 { result == (halves + 1).floor_div(2) }
+    if -2 <= steps - halves * 512 <= 2 { result == (halves + 1).floor_div(2) }
   }
 
-  (distance + steps_per_pixel / 2 + 4).floor_div(steps_per_pixel)
+  (steps + steps_per_pixel / 2 + 4).floor_div(steps_per_pixel)
 }
 
 // A dot, in whole pixels from the sketch's first dot.
@@ -60,21 +59,16 @@ pub fn ranked(candidates: [Candidate], sketch: [Dot]) -> List<Match> {
     }
   }
 
-  // Where the sketch was drawn is taken out in whole numbers, before anything can be rounded.
+  // Where the sketch was drawn is taken out before anything is rounded.
   best_first(candidates, offsets(sketch))
 }
 
-pub proof fn ranks_the_same_anywhere(
-  candidates: [Candidate],
-  here: [Dot],
-  there: [Dot],
-  across: Int,
-  down: Int,
-) {
+// A shift of any size leaves each dot as far from the first as it was.
+pub proof fn ranks_the_same_anywhere(candidates: [Candidate], here: [Dot], there: [Dot]) {
   require there.size == here.size
   require every index, dot in here {
-    there[index].x == dot.x + across
-      and there[index].y == dot.y + down
+    identical(there[index].place.x - there[0].place.x, dot.place.x - here[0].place.x)
+      and identical(there[index].place.y - there[0].place.y, dot.place.y - here[0].place.y)
       and there[index].starts_stroke == dot.starts_stroke
   }
 
@@ -86,8 +80,8 @@ pub proof fn ranks_the_same_anywhere(
 fn offsets(sketch: [Dot]) -> List<Offset> {
   first = sketch.first() else return []
   sketch.map(dot => Offset {
-    x: whole_pixels(Int(dot.x) - first.x),
-    y: whole_pixels(Int(dot.y) - first.y),
+    x: whole_pixels(dot.place.x - first.place.x),
+    y: whole_pixels(dot.place.y - first.place.y),
     starts_stroke: dot.starts_stroke,
   })
 }

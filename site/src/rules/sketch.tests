@@ -5,7 +5,7 @@ import ../drawing/notation { figure }
 import ./helpers { icons_named }
 
 fn dot_at(x: Int, y: Int, starts_stroke: Bool) -> Dot {
-  nearest_dot(Point { x: F64(x), y: F64(y) }, starts_stroke: starts_stroke)
+  Dot { place: Point { x: F64(x), y: F64(y) }, starts_stroke }
 }
 
 fn drawn(strokes: Str, scale: F64 = 1.0) -> List<Dot> {
@@ -62,7 +62,7 @@ fn score_of_hook(candidate: Candidate, length: F64, shift: F64) -> F64 {
   corners = [(0.0, 0.0), (length, 9.0), (20.0, -length)]
   sketch = List.filled_by(corners.size, index => {
     (x, y) = corners[index]
-    nearest_dot(Point { x: x + shift, y: y + shift }, starts_stroke: index == 0)
+    Dot { place: Point { x: x + shift, y: y + shift }, starts_stroke: index == 0 }
   })
 
   ranked([candidate], sketch)[0].score
@@ -82,7 +82,7 @@ test "whatever fraction of a pixel a line ends on, no shift changes a sketch's s
 }
 
 test "a tap that trembles within its pixel is no line" {
-  expect not has_line([dot_at(9, 9, true), nearest_dot(Point { x: 9.3, y: 8.8 })])
+  expect not has_line([dot_at(9, 9, true), Dot { place: Point { x: 9.3, y: 8.8 } }])
   expect has_line([dot_at(9, 9, true), dot_at(9, 10, false)])
 }
 
@@ -116,8 +116,8 @@ fn traced(icon: Icon) -> List<Dot> {
   pad = Spot { center: Point { x: 100.0, y: 100.0 }, scale: 8.0 }
   var sketch = List<Dot>()
   for line in flattened(pad.place(icon.drawing.strokes + icon.drawing.cuts)) {
-    sketch.push(nearest_dot(line.from, starts_stroke: true))
-    if line.to != line.from { sketch.push(nearest_dot(line.to)) }
+    sketch.push(Dot { place: line.from, starts_stroke: true })
+    if line.to != line.from { sketch.push(Dot { place: line.to }) }
   }
 
   sketch

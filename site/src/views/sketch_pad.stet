@@ -2,7 +2,7 @@ import browser
 import icons
 import ../drawing/geometry { Point }
 import ../rules/doodles { Doodle }
-import ../rules/sketch { Dot, nearest_dot, whole_pixels }
+import ../rules/sketch { Dot, whole_pixels }
 import ../state/finder
 import ./tool_button { ToolButton }
 
@@ -49,15 +49,15 @@ view Paper() {
   fn begin(event: PointerEvent) {
     if event.button != 0 or (@pointer else event.id) != event.id { return }
     @pointer = event.id
-    @stroke = [nearest_dot(place_of(event), starts_stroke: true)]
+    @stroke = [Dot { place: place_of(event), starts_stroke: true }]
   }
 
   // A dot past the pad's edge is kept as it is. Clamping it would make the shape depend on its
   // place.
   fn extend(event: PointerEvent) {
     if @pointer != event.id { return }
-    dot = nearest_dot(place_of(event))
-    if @stroke.last() is some(last) and (last.x, last.y) != (dot.x, dot.y) { @stroke.push(dot) }
+    dot = Dot { place: place_of(event) }
+    if @stroke.last() is some(last) and last.place != dot.place { @stroke.push(dot) }
   }
 
   fn end(event: PointerEvent, is_kept: Bool) {
@@ -98,7 +98,7 @@ fn place_of(event: PointerEvent) -> Point { Point { x: event.x, y: event.y } }
 fn trail(dots: [Dot]) -> Text {
   var path = ""
   for dot in dots {
-    place = "{whole_pixels(dot.x)} {whole_pixels(dot.y)}"
+    place = "{whole_pixels(dot.place.x)} {whole_pixels(dot.place.y)}"
     path.add(if dot.starts_stroke { "M{place}h0" } else { "L{place}" })
   }
 
