@@ -32,7 +32,10 @@ pub fn set_ticked(facet: Facet, is_ticked: Bool) {
   if is_ticked { @ticked.push(facet) }
 }
 
-pub fn add_stroke(stroke: [Dot]) { replace_sketch(@dots + stroke) }
+pub fn add_stroke(stroke: [Dot]) {
+  @sketches.change(edit @dots, it => it.extend(stroke))
+  last_change.note(:sketch)
+}
 
 pub fn replace_sketch(fresh: [Dot]) {
   @sketches.change(edit @dots, it => it = fresh)
