@@ -28,5 +28,5 @@ h2, legend {
 /* A message or a tooltip can quote a label, which may be one long word. */
 .toast, [role="tooltip"] { overflow-wrap: anywhere }
 
-/* A message has no button but its ×. state/message.stet says why there's an empty one. */
-.toast button:empty { display: none }
+/* This hides the empty button that state/message.stet has to ask for, and the key that leads to it. */
+.toast button:empty, .toast kbd { display: none }

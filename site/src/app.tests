@@ -131,6 +131,14 @@ test "any message goes at any change to the tray, size or strictness, in either 
   }
 }
 
+test "a message shows only its words and a way to dismiss it, even to someone using the keys" {
+  tab = open_tab("/")
+  tab.press_in("All solid", "enter")
+  expect tab.texts(css(".toast > *")) == ["8 icons changed.", "×"]
+  tab.click("Dismiss")
+  expect messages(tab) == []
+}
+
 test "no message covers a tray that's beside the gallery" {
   set_time_limit(120s)
   tab = open_with("lock unlock")
