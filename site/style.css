@@ -28,5 +28,5 @@ h2, legend {
 /* A message or a tooltip can quote a label, which may be one long word. */
 .toast, [role="tooltip"] { overflow-wrap: anywhere }
 
-/* This hides the empty button that state/message.stet has to ask for, and the key that leads to it. */
+/* This hides the empty button that state/message.stet has to ask for, and its key's hint. */
 .toast button:empty, .toast kbd { display: none }

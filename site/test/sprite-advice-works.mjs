@@ -1,7 +1,7 @@
 #!/usr/bin/env node
-// Does what the Sprite's advice says, at each of the tray's sizes: pastes the sprite and the example
-// as they stand into a page of their own. The icon has to come out as large as it is in the tray,
-// and the sprite mustn't take any room.
+// Does what the Sprite's advice says, at each of the tray's sizes: pastes the sprite and the
+// example as they stand into a page of their own. The icon has to come out as large as it is in the
+// tray, and the sprite mustn't take any room.
 import assert from "node:assert/strict";
 import { download, withTab } from "./support/chromium.mjs";
 
