@@ -1,5 +1,8 @@
-import test_tabs { BrowserTab, css, open_blank_tab, open_tab, wait }
-import ./views/helpers { choose, held, labels, messages, open_showing, open_with, picked, rename }
+import test_tabs { BrowserTab, css, open_tab, wait }
+import ./views/helpers {
+  choose, held, labels, messages, open_on_phone, open_showing, open_with, phone_height, phone_width,
+  picked, rename,
+}
 
 with test_tabs
 
@@ -31,9 +34,9 @@ test "E opens no export for an empty tray, or while a search is typed" {
 
 test "the page fits a phone, where a bar sums up the tray and leads to it" {
   tab = open_tab("/")
-  tab.resize(360, 740)
+  tab.resize(phone_width, phone_height)
   expect not tab.overflows_horizontally(css("html"))
-  expect tab.bounding_box(css(".to-tray")).y < 740.0
+  expect tab.bounding_box(css(".to-tray")).y < F64(phone_height)
   tab.click("Tray: 8 icons, 3 pairs alike")
   expect tab.bounding_box(css("#tray")).y < 100.0
 }
@@ -143,7 +146,7 @@ test "no message covers a tray that's beside the gallery" {
   set_time_limit(120s)
   tab = open_with("lock unlock")
   tab.click("Fix all")
-  expect tab.count(css(".toast")) == 1
+  expect messages(tab).size == 1
   for width in [992, 1199, 1280, 1920] {
     tab.resize(width, 800)
     expect is_left_of_tray(tab, css(".toasts")) and is_on_screen(tab, css(".toasts"), 800.0)
@@ -183,19 +186,17 @@ fn tap_in_turn(tab: BrowserTab, targets: [Text]) {
 
 test "on a phone, renaming and replacing bring what they need into view" {
   set_time_limit(120s)
-  tab = open_blank_tab()
-  tab.add_touch_screen()
-  tab.resize(360, 740)
-  tab.visit("/")
+  tab = open_on_phone()
   widest = "W".repeat(40)
   tap_in_turn(tab, ["Change clock", "Rename"])
   tab.type("Label for clock", "{widest}W")
-  expect is_on_screen(tab, css(".pick form"), 740.0)
+  expect is_on_screen(tab, css(".pick form"), F64(phone_height))
   tab.type("Label for clock", widest)
   tap_in_turn(tab, ["Accept the label", "Change {widest}", "Replace"])
-  expect is_on_screen(tab, css(".replacing"), 740.0) and not tab.overflows_horizontally(css("html"))
+  expect is_on_screen(tab, css(".replacing"), F64(phone_height))
+    and not tab.overflows_horizontally(css("html"))
   tab.tap("Pick user")
-  expect is_on_screen(tab, "Change {widest}", 740.0) and picked(tab).ends_with(" user")
+  expect is_on_screen(tab, "Change {widest}", F64(phone_height)) and picked(tab).ends_with(" user")
   tap_in_turn(tab, ["Change {widest}", "Hold", "Fix all"])
   expect tab.count(css(".swaps li")) == 2
   expect held(tab) == [widest] and not tab.overflows_horizontally(css("html"))
@@ -203,17 +204,16 @@ test "on a phone, renaming and replacing bring what they need into view" {
 
 test "on a phone, a tap switches the style, and a message with long labels fits" {
   set_time_limit(120s)
-  tab = open_blank_tab()
-  tab.add_touch_screen()
-  tab.resize(360, 740)
-  tab.visit("/")
+  tab = open_on_phone()
   widest = "W".repeat(40)
   tap_in_turn(tab, ["Pick plus", "Change plus", "Rename"])
   tab.type("Label for plus", widest)
   tap_in_turn(tab, ["Accept the label", "All solid"])
-  expect tab.is_visible("8 icons changed. 1 is still outline: {widest}.")
+  expect messages(tab) == ["8 icons changed. 1 is still outline: {widest}."]
   box = tab.bounding_box(css(".toast"))
-  expect box.x >= 0.0 and box.x + box.width <= 360.0 and is_on_screen(tab, css(".toast"), 740.0)
+  expect box.x >= 0.0
+    and box.x + box.width <= F64(phone_width)
+    and is_on_screen(tab, css(".toast"), F64(phone_height))
   expect not tab.overflows_horizontally(css(".toast"))
     and not tab.overflows_horizontally(css("html"))
   tab.tap("All outline")

@@ -1,5 +1,5 @@
 import test_tabs { css, open_tab }
-import ./helpers { ids, ids_in, open_with, picked, rename }
+import ./helpers { ids, ids_in, open_with, phone_height, phone_width, picked, rename }
 
 with test_tabs
 
@@ -61,7 +61,7 @@ test "the Sprite's advice fits a phone, even with the widest id" {
   set_time_limit(120s)
   tab = open_with("lock")
   rename(tab, "lock", "m".repeat(40))
-  tab.resize(360, 740)
+  tab.resize(phone_width, phone_height)
   tab.click("Export SVG")
   tab.click("Sprite")
   expect not tab.overflows_horizontally(css(".advice"))

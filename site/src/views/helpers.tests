@@ -1,6 +1,9 @@
 import json
-import test_tabs { BrowserTab, css, open_tab, role }
+import test_tabs { BrowserTab, css, open_blank_tab, open_tab, role }
 import ../rules/tray { Tray }
+
+// These are the icons of a first visit.
+pub const sample = "file-plus file-minus folder cloud-up cloud-down magnifier circle-info clock"
 
 // Opens the page with these icons in the tray. Their names are separated by spaces.
 pub fn open_with(names: Str) -> BrowserTab {
@@ -16,6 +19,17 @@ pub fn open_showing(word: Str) -> BrowserTab {
   tab = open_tab("/")
   tab.type("Search", word)
   tab.click("Outline")
+  tab
+}
+
+pub const phone_width = 360
+pub const phone_height = 740
+
+pub fn open_on_phone() -> BrowserTab {
+  tab = open_blank_tab()
+  tab.add_touch_screen()
+  tab.resize(phone_width, phone_height)
+  tab.visit("/")
   tab
 }
 
@@ -47,26 +61,30 @@ pub fn saved_tray(tab: BrowserTab) -> Tray {
   json.try_decode<Tray>(tab.stored(:local, "tray") else "") else panic("no tray is saved")
 }
 
-// Picks those of these icons that the tray lacks, as another tab would while this one is frozen,
-// and so misses the news.
-pub fn save_unheard(tab: BrowserTab, names: Str) {
+// Changes the saved tray, as another tab would while this one is frozen, and so misses the news.
+fn change_unheard(tab: BrowserTab, make_change: fn(edit Tray)) {
   var saved = saved_tray(tab)
-  for name in names.words() { saved.add(name, name) }
-
+  make_change(edit saved)
   tab.store(:local, "tray", json.encode(saved), is_heard: false)
 }
 
-// Opens file-plus and file-minus, and runs `prepare`. Then the tab misses the news that another has
-// renamed file-minus to "Remove page", and held it.
-pub fn open_missing_a_hold(prepare: fn(BrowserTab)) -> BrowserTab {
-  tab = open_with("file-plus file-minus")
-  prepare(tab)
-  var saved = saved_tray(tab)
-  token = copy saved.picks[1].token
-  saved.rename(token, "Remove page")
-  saved.set_held(token, true)
-  tab.store(:local, "tray", json.encode(saved), is_heard: false)
-  tab
+// Another tab picks these icons, and this one misses it.
+pub fn pick_unheard(tab: BrowserTab, names: Str) {
+  change_unheard(tab, saved => {
+    for name in names.words() {
+      expect not saved.has_icon(name)
+      saved.add(name, name)
+    }
+  })
+}
+
+// Another tab renames the pick that has this icon and holds it, and this one misses both.
+pub fn hold_unheard(tab: BrowserTab, name: Str, label: Str) {
+  change_unheard(tab, saved => {
+    pick = saved.picks.first_where(pick => pick.name == name) else panic("it isn't picked")
+    saved.rename(pick.token, label) catch _ { panic("the label is refused") }
+    saved.set_held(pick.token, true)
+  })
 }
 
 pub fn exported(tab: BrowserTab, format: Str) -> Text {

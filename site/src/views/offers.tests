@@ -1,7 +1,6 @@
 import test_tabs { BrowserTab, css, open_tab }
 import ./helpers {
-  choose, held, labels, messages, open_missing_a_hold, open_with, picked, rename, save_unheard,
-  saved_tray,
+  choose, held, labels, messages, hold_unheard, open_with, picked, rename, pick_unheard, saved_tray,
 }
 
 with test_tabs
@@ -38,7 +37,7 @@ test "Fix all clears the sample's clashes in one step" {
   tab = open_tab("/")
   before = picked(tab)
   tab.click("Fix all")
-  expect tab.is_visible("Swapped 3 icons.") and tab.count(css(".clash")) == 0
+  expect messages(tab) == ["Swapped 3 icons."] and tab.count(css(".clash")) == 0
   expect picked(tab)
     == "file-plus file-minus-badge folder cloud-up cloud-down-badge magnifier info clock"
   tab.click("Undo")
@@ -53,10 +52,10 @@ test "Fix all says how many pairs it couldn't help" {
   tab.click("Fix all")
   expect tab.texts(css(".clash h3")) == ["square-solid", "sidebar-solid", "square", "sidebar"]
   rest = "2 pairs are left. No swap would help. Try a larger size, or fewer icons."
-  expect tab.is_visible("Swapped 1 icon. {rest}")
+  expect messages(tab) == ["Swapped 1 icon. {rest}"]
   expect tab.count(css(".clash .none")) == 4
   tab.click("Fix all")
-  expect tab.is_visible(rest)
+  expect messages(tab) == [rest]
 }
 
 test "Fix all says to choose by hand if a pair that it leaves has an alternative" {
@@ -64,9 +63,9 @@ test "Fix all says to choose by hand if a pair that it leaves has an alternative
   tab.click("Fix all")
   expect picked(tab) == "file-plus file-minus-badge lock unlock"
   rest = "1 pair is left. No alternative is exact, so choose one by hand."
-  expect tab.is_visible("Swapped 1 icon. {rest}")
+  expect messages(tab) == ["Swapped 1 icon. {rest}"]
   tab.click("Fix all")
-  expect tab.is_visible(rest)
+  expect messages(tab) == [rest]
 }
 
 test "a stricter check withdraws an offer that it would flag" {
@@ -87,7 +86,7 @@ test "Fix all mends a pair that only the strict check flags" {
 test "Fix all keeps another tab's pick that it hadn't heard of, and steers clear of it" {
   // Without square-plus, it would take square-minus.
   tab = open_with("circle-plus circle-minus minus")
-  save_unheard(tab, "circle-plus circle-minus minus square-plus")
+  pick_unheard(tab, "square-plus")
   tab.click("Fix all")
   expect picked(tab) == "circle-plus diamond-minus minus square-plus"
   expect tab.count(css(".clash")) == 0
@@ -95,7 +94,7 @@ test "Fix all keeps another tab's pick that it hadn't heard of, and steers clear
 
 test "an offer isn't swapped in if it clashes with a pick that this tab hadn't heard of" {
   tab = open_with("file-plus file-minus")
-  save_unheard(tab, "file-plus file-minus circle-minus")
+  pick_unheard(tab, "circle-minus")
   tab.click("Swap file-plus for circle-plus")
   expect picked(tab) == "file-plus file-minus circle-minus"
   expect not first_offers(tab).has("circle-plus")
@@ -113,7 +112,7 @@ test "Fix all leaves a saved name that the catalog lacks in its place" {
   tab.store(:local, "tray", `{"names":["file-plus","comet","file-minus"]}`)
   tab.click("Fix all")
   expect saved_tray(tab).names() == ["file-plus", "comet", "file-minus-badge"]
-  expect tab.is_visible("Swapped 1 icon.")
+  expect messages(tab) == ["Swapped 1 icon."]
 }
 
 test "Fix all leaves a pair alone if every swap would change what an icon says" {
@@ -163,7 +162,7 @@ test "an offer that isn't exact is marked, and says what it would change" {
 test "a click takes an offer that Fix all wouldn't" {
   tab = open_with("user-plus-badge user-minus-badge")
   tab.click("Fix all")
-  expect tab.is_visible("1 pair is left. No alternative is exact, so choose one by hand.")
+  expect messages(tab) == ["1 pair is left. No alternative is exact, so choose one by hand."]
   first = css(".half:last-child .offer:first-child")
   expect tab.attribute(first, "aria-description")
     == "Not exact: loses user, person, account, profile"
@@ -190,9 +189,8 @@ test "Fix all works around held picks, whose cards have Release in place of offe
   tab.click("Fix all")
   expect picked(tab)
     == "file-plus-badge file-minus folder cloud-up-badge cloud-down magnifier circle-info clock"
-  expect tab.is_visible(
-    "Swapped 2 icons. 1 pair is left. Release circle-info, which has an exact alternative."
-  )
+  expect messages(tab)
+    == ["Swapped 2 icons. 1 pair is left. Release circle-info, which has an exact alternative."]
   expect tab.texts(css(".half:first-child :is(h3, p, button)"))
     == ["circle-info", "Held, so its icon stays", "Release"]
   expect tab.is_visible("Swap clock for clock-solid")
@@ -209,7 +207,7 @@ test "Fix all says to release one if both of a pair are held" {
   tab.click("Fix all")
   expect picked(tab) == "file-plus file-minus" and tab.is_disabled("Undo")
   expect tab.count(css(".swaps")) == 0
-  expect tab.is_visible("1 pair is left. Release file-plus, which has an exact alternative.")
+  expect messages(tab) == ["1 pair is left. Release file-plus, which has an exact alternative."]
   tab.click("Release file-minus")
   tab.click("Fix all")
   expect picked(tab) == "file-plus file-minus-badge" and tab.count(css(".swaps li")) == 1
@@ -220,7 +218,8 @@ test "neither an offer nor Fix all swaps a pick whose hold this tab hadn't heard
     ("Swap file-minus for file-minus-badge", "file-plus file-minus"),
     ("Fix all", "file-plus-badge file-minus"),
   )
-  tab = open_missing_a_hold(_ => {})
+  tab = open_with("file-plus file-minus")
+  hold_unheard(tab, "file-minus", label: "Remove page")
   tab.click(control)
   expect picked(tab) == after and saved_tray(tab).names().join(" ") == after
   expect labels(tab) == ["file-plus", "Remove page"] and held(tab) == ["Remove page"]
@@ -271,7 +270,8 @@ test "Fix all suggests a larger size exactly when the page offers one" {
   for size in sizes {
     tab.click(size)
     tab.click("Fix all")
-    expect tab.has_text(css(".toast"), "No swap would help.")
-    expect (size, tab.has_text(css(".toast"), "larger")) == (size, size != sizes.last())
+    [message] = messages(tab) else panic("one message should show")
+    expect message.contains("No swap would help.")
+    expect (size, message.contains("larger")) == (size, size != sizes.last())
   }
 }

@@ -1,5 +1,5 @@
 import test_tabs { BrowserTab, css, open_tab }
-import ./helpers { choose, ids, labels, open_with, picked, rename, save_unheard }
+import ./helpers { choose, ids, labels, open_with, picked, rename, pick_unheard }
 
 with test_tabs
 
@@ -83,7 +83,7 @@ test "a label is refused if its id has gone to a pick that this tab hadn't heard
   tab = open_with("sun")
   choose(tab, "Rename", "sun")
   tab.type("Label for sun", "Moon")
-  save_unheard(tab, "sun moon")
+  pick_unheard(tab, "moon")
   expect refusal(tab) == ""
   tab.press("enter")
   expect refusal(tab) == "“moon” already has this id."

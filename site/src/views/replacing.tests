@@ -1,6 +1,6 @@
 import test_tabs { BrowserTab, css, open_tab, role, wait }
 import ./helpers {
-  choose, held, ids, labels, open_missing_a_hold, open_with, picked, rename, saved_tray,
+  choose, held, ids, labels, messages, hold_unheard, open_with, picked, rename, saved_tray,
 }
 
 with test_tabs
@@ -18,7 +18,7 @@ test "Replace gives a pick the next icon that's clicked, unless that's in the tr
   expect not marked(tab).has("unlock") and marked(tab).has("file-minus")
   for name in ["file-plus", "lock"] {
     tab.click("Pick {name}")
-    expect tab.is_visible("{name} is already in the tray. Choose another icon.")
+    expect messages(tab) == ["{name} is already in the tray. Choose another icon."]
     expect picked(tab) == "lock file-plus" and waiting_for(tab) == "Private"
   }
 
@@ -109,12 +109,15 @@ test "Replace follows its pick, even if another takes over its old icon and labe
 
 test "Replace changes nothing if its pick was held without this tab's hearing" {
   set_time_limit(120s)
-  tab = open_missing_a_hold(it => choose(it, "Replace", "file-minus"))
+  tab = open_with("file-plus file-minus")
+  choose(tab, "Replace", "file-minus")
+  hold_unheard(tab, "file-minus", label: "Remove page")
   tab.click("Pick home")
   expect picked(tab) == "file-plus file-minus"
     and saved_tray(tab).names() == ["file-plus", "file-minus"]
   expect held(tab) == ["Remove page"] and waiting_for(tab) is none
-  expect tab.is_visible("“file-minus” was held or removed in another tab, so it wasn't replaced.")
+  expect messages(tab)
+    == ["“file-minus” was held or removed in another tab, so it wasn't replaced."]
 }
 
 test "one Escape ends Replace even while a tile's tooltip shows" {

@@ -1,12 +1,10 @@
 import test_tabs { BrowserTab, css, open_tab }
 import ./helpers {
-  choose, exported, held, ids, labels, messages, open_missing_a_hold, open_with, picked, rename,
-  save_unheard, saved_tray,
+  choose, exported, held, ids, labels, messages, hold_unheard, open_with, picked, rename,
+  pick_unheard, sample, saved_tray,
 }
 
 with test_tabs
-
-const sample = "file-plus file-minus folder cloud-up cloud-down magnifier circle-info clock"
 
 fn percents(tab: BrowserTab) -> List<Text> { tab.texts(css(".percent b")) }
 
@@ -17,7 +15,7 @@ test "the sample goes solid under the same ids, and comes back" {
   expect picked(tab)
     == "file-plus-solid file-minus-solid folder-solid cloud-up-solid "
       + "cloud-down-solid magnifier-solid circle-info-solid clock-solid"
-  expect tab.is_visible("8 icons changed.") and percents(tab) == ["95%", "95%", "94%"]
+  expect messages(tab) == ["8 icons changed."] and percents(tab) == ["95%", "95%", "94%"]
   expect ids(tab) == sample
   folder = exported(tab, "Sprite").lines()[3]
   expect folder.contains(`id="icon-folder"`) and folder.contains(`fill="currentColor"`)
@@ -32,7 +30,7 @@ test "picks with no twin are named by their labels, and one Undo takes the switc
   rename(tab, "plus", "Add")
   tab.click("All solid")
   expect picked(tab) == "home-solid plus trash-solid undo"
-  expect tab.is_visible("1 icon changed. 2 are still outline: Add and undo.")
+  expect messages(tab) == ["1 icon changed. 2 are still outline: Add and undo."]
   tab.click("Undo")
   expect picked(tab) == "home plus trash-solid undo"
   expect labels(tab) == ["home", "Add", "trash-solid", "undo"]
@@ -42,7 +40,7 @@ test "All outline keeps the ids that solid picks began with, and a reload keeps 
   set_time_limit(120s)
   tab = open_with("home-solid bell trash-solid")
   tab.click("All outline")
-  expect tab.is_visible("2 icons changed.")
+  expect messages(tab) == ["2 icons changed."]
   expect picked(tab) == "home bell trash" and ids(tab) == "home-solid bell trash-solid"
   tab.reload()
   expect picked(tab) == "home bell trash" and ids(tab) == "home-solid bell trash-solid"
@@ -52,14 +50,14 @@ test "a press that changes nothing names the first three that are left, and adds
   set_time_limit(120s)
   tab = open_with("plus minus undo redo file-plus-badge")
   tab.click("All solid")
-  expect tab.is_visible("No icon changed. 5 are still outline, including plus, minus and undo.")
+  expect messages(tab) == ["No icon changed. 5 are still outline, including plus, minus and undo."]
   tab.click("Undo")
   expect picked(tab) == "plus minus undo redo"
   tab.click("Remove minus")
   tab.click("All solid")
-  expect tab.is_visible("No icon changed. 3 are still outline: plus, undo and redo.")
+  expect messages(tab) == ["No icon changed. 3 are still outline: plus, undo and redo."]
   tab.click("All outline")
-  expect tab.is_visible("No icon changed.")
+  expect messages(tab) == ["No icon changed."]
 }
 
 test "twins that look alike are switched all the same, and flagged" {
@@ -75,20 +73,21 @@ test "a held pick stays, and so does one whose twin is in the tray" {
   choose(tab, "Hold", "sun-solid")
   tab.click("All outline")
   expect picked(tab) == "sun-solid home home-solid moon"
-  expect tab.is_visible("1 icon changed. 2 are still solid: sun-solid and home-solid.")
+  expect messages(tab) == ["1 icon changed. 2 are still solid: sun-solid and home-solid."]
   tab.click("All solid")
   expect picked(tab) == "sun-solid home home-solid moon-solid"
-  expect tab.is_visible("1 icon changed. 1 is still outline: home.")
+  expect messages(tab) == ["1 icon changed. 1 is still outline: home."]
 }
 
 test "the switch and its counts heed a hold and picks that this tab hadn't heard of" {
   set_time_limit(120s)
-  tab = open_missing_a_hold(_ => {})
-  save_unheard(tab, "comet moon plus")
+  tab = open_with("file-plus file-minus")
+  hold_unheard(tab, "file-minus", label: "Remove page")
+  pick_unheard(tab, "comet moon plus")
   tab.click("All solid")
   expect saved_tray(tab).names() == ["file-plus-solid", "file-minus", "comet", "moon-solid", "plus"]
   expect held(tab) == ["Remove page"]
-  expect tab.is_visible("2 icons changed. 2 are still outline: Remove page and plus.")
+  expect messages(tab) == ["2 icons changed. 2 are still outline: Remove page and plus."]
 }
 
 test "Replace outlasts a switch, and Fix all's list outlasts only one that changes nothing" {

@@ -1,5 +1,5 @@
 import test_tabs { BrowserTab, css, open_tab }
-import ./helpers { choose, exported, ids, labels, open_missing_a_hold, picked, rename }
+import ./helpers { choose, exported, ids, labels, open_with, hold_unheard, picked, rename }
 
 with test_tabs
 
@@ -62,7 +62,8 @@ test "the list outlasts whatever leaves the tray alone, until it's dismissed or 
 }
 
 test "the list has the swaps that were made, even if this tab had missed a hold" {
-  tab = open_missing_a_hold(_ => {})
+  tab = open_with("file-plus file-minus")
+  hold_unheard(tab, "file-minus", label: "Remove page")
   tab.click("Fix all")
   expect listed(tab) == ["file-plus: file-plus to file-plus-badge"]
 }

@@ -1,5 +1,5 @@
 import test_tabs { BrowserTab, css, open_tab }
-import ./helpers { held, labels, open_with, picked, save_unheard }
+import ./helpers { held, labels, open_with, pick_unheard, picked, sample }
 
 with test_tabs
 
@@ -62,14 +62,14 @@ test "a saved name that the catalog lacks is passed over" {
 test "neither Undo nor Redo erases another tab's pick that this one hadn't heard of" {
   tab = open_with("sun home")
   tab.click("Undo")
-  save_unheard(tab, "sun moon")
+  pick_unheard(tab, "moon")
   tab.press(each("ctrl+z", "ctrl+shift+z"))
   expect picked(tab) == "sun moon"
 }
 
 test "undoing an emptied tray brings back a pick that this tab hadn't heard of" {
   tab = open_with("sun")
-  save_unheard(tab, "sun moon")
+  pick_unheard(tab, "moon")
   tab.click("Empty the tray")
   tab.click("Undo")
   expect picked(tab) == "sun moon"
@@ -77,17 +77,17 @@ test "undoing an emptied tray brings back a pick that this tab hadn't heard of" 
 
 test "every change starts from what another tab saved, even if this one hadn't heard" {
   set_time_limit(120s)
-  (shown, control) = each(
-    ("file-plus file-minus", "Pick sun"),
-    ("file-plus file-minus", "Remove file-plus"),
-    ("file-plus file-minus", "Swap file-plus for file-plus-solid"),
-    ("file-plus file-minus", "Fix all"),
-    ("file-plus file-minus", "All solid"),
-    ("file-plus file-minus", "Empty the tray"),
-    ("", "Load a sample toolbar"),
+  (shown, missed, control) = each(
+    ("file-plus file-minus", "moon", "Pick sun"),
+    ("file-plus file-minus", "moon", "Remove file-plus"),
+    ("file-plus file-minus", "moon", "Swap file-plus for file-plus-solid"),
+    ("file-plus file-minus", "moon", "Fix all"),
+    ("file-plus file-minus", "moon", "All solid"),
+    ("file-plus file-minus", "moon", "Empty the tray"),
+    ("", "file-plus file-minus moon", "Load a sample toolbar"),
   )
   tab = open_with(shown)
-  save_unheard(tab, "file-plus file-minus moon")
+  pick_unheard(tab, missed)
   tab.store(:local, "settings", `{"size":"tiny","strictness":"strict"}`, is_heard: false)
   tab.click(control)
   expect picked(tab) != "file-plus file-minus moon"
@@ -96,7 +96,6 @@ test "every change starts from what another tab saved, even if this one hadn't h
   expect tab.attribute("12 px", "aria-pressed") == "true" and tab.value("Strictness") == "strict"
 }
 
-const sample = "file-plus file-minus folder cloud-up cloud-down magnifier circle-info clock"
 const notice = "Your saved tray couldn't be read. This is the sample."
 
 fn open_with_saved(text: Str) -> BrowserTab {
