@@ -35,6 +35,9 @@ test "the gallery warns of a look-alike before it's picked" {
 test "the gallery's warning calls a pick by its label, whatever its icon" {
   set_time_limit(120s)
   tab = open_with("lock home")
+
+  // Otherwise the hover would have to scroll to the tile, and a scroll hides a tooltip.
+  tab.type("Search", "unlock")
   rename(tab, "lock", "Private files")
   expect tab.attribute("Pick unlock", "data-tip") == "Looks like Private files in your tray"
   tab.click("All solid")
