@@ -1,5 +1,5 @@
 import test_tabs { BrowserTab, css, open_tab, wait }
-import ./views/helpers {
+import ./helpers {
   choose, held, labels, messages, open_on_phone, open_showing, open_with, phone_height, phone_width,
   picked, rename,
 }

@@ -1,5 +1,5 @@
 import test_tabs { open_tab }
-import ./helpers { choose, held, open_with, rename }
+import ../helpers { choose, held, open_with, rename }
 
 with test_tabs
 

@@ -1,5 +1,5 @@
 import test_tabs { css, open_tab }
-import ./helpers { ids, ids_in, open_with, phone_height, phone_width, picked, rename }
+import ../helpers { ids, ids_in, open_with, phone_height, phone_width, picked, rename }
 
 with test_tabs
 

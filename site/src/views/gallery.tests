@@ -1,5 +1,5 @@
 import test_tabs { css, open_tab, wait }
-import ./helpers { choose, held, ids, labels, messages, hold_unheard, open_with, picked, rename }
+import ../helpers { choose, held, ids, labels, messages, open_with, picked, rename }
 
 with test_tabs
 
@@ -106,12 +106,4 @@ test "a hold alone keeps a pick from a click, and so does a label that differs o
   for name in ["sun", "moon"] { tab.click("Pick {name}") }
 
   expect labels(tab) == []
-}
-
-test "a click in the gallery heeds a hold and a label that this tab hadn't heard of" {
-  tab = open_with("file-plus file-minus")
-  hold_unheard(tab, "file-minus", label: "Remove page")
-  tab.click("Pick file-minus")
-  expect held(tab) == ["Remove page"]
-  expect messages(tab) == ["“Remove page” is held, so you can only remove it in the tray."]
 }

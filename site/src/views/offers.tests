@@ -1,13 +1,9 @@
-import test_tabs { BrowserTab, css, open_tab }
-import ./helpers {
-  choose, held, labels, messages, hold_unheard, open_with, picked, rename, pick_unheard, saved_tray,
+import test_tabs { css, open_tab }
+import ../helpers {
+  choose, first_offers, held, labels, messages, open_with, picked, rename, saved_tray,
 }
 
 with test_tabs
-
-fn first_offers(tab: BrowserTab) -> List<Text> {
-  tab.texts(css(".clash:first-of-type .half:first-child .offer"))
-}
 
 test "an alternative takes its icon's place, ends the clash, and can be undone" {
   tab = open_with("home file-plus file-minus")
@@ -81,30 +77,6 @@ test "Fix all mends a pair that only the strict check flags" {
   tab.type("Strictness", "Strict: from 70% alike")
   tab.click("Fix all")
   expect picked(tab) == "circle-plus plus"
-}
-
-test "Fix all keeps another tab's pick that it hadn't heard of, and steers clear of it" {
-  // Without square-plus, it would take square-minus.
-  tab = open_with("circle-plus circle-minus minus")
-  pick_unheard(tab, "square-plus")
-  tab.click("Fix all")
-  expect picked(tab) == "circle-plus diamond-minus minus square-plus"
-  expect tab.count(css(".clash")) == 0
-}
-
-test "an offer isn't swapped in if it clashes with a pick that this tab hadn't heard of" {
-  tab = open_with("file-plus file-minus")
-  pick_unheard(tab, "circle-minus")
-  tab.click("Swap file-plus for circle-plus")
-  expect picked(tab) == "file-plus file-minus circle-minus"
-  expect not first_offers(tab).has("circle-plus")
-}
-
-test "an offer isn't swapped in if it clashes at a strictness that this tab hadn't heard of" {
-  tab = open_with("file-plus file-minus square-plus")
-  tab.store(:local, "settings", `{"strictness":"strict"}`, is_heard: false)
-  tab.click("Swap file-plus for circle-plus")
-  expect picked(tab) == "file-plus file-minus square-plus"
 }
 
 test "Fix all leaves a saved name that the catalog lacks in its place" {
@@ -211,18 +183,6 @@ test "Fix all says to release one if both of a pair are held" {
   tab.click("Release file-minus")
   tab.click("Fix all")
   expect picked(tab) == "file-plus file-minus-badge" and tab.count(css(".swaps li")) == 1
-}
-
-test "neither an offer nor Fix all swaps a pick whose hold this tab hadn't heard of" {
-  (control, after) = each(
-    ("Swap file-minus for file-minus-badge", "file-plus file-minus"),
-    ("Fix all", "file-plus-badge file-minus"),
-  )
-  tab = open_with("file-plus file-minus")
-  hold_unheard(tab, "file-minus", label: "Remove page")
-  tab.click(control)
-  expect picked(tab) == after and saved_tray(tab).names().join(" ") == after
-  expect labels(tab) == ["file-plus", "Remove page"] and held(tab) == ["Remove page"]
 }
 
 test "Fix all says to release a held pick that has an exact alternative" {

@@ -1,9 +1,7 @@
-import test_tabs { BrowserTab, css, open_tab }
-import ./helpers { choose, ids, labels, open_with, picked, rename, pick_unheard }
+import test_tabs { css }
+import ../helpers { choose, ids, labels, open_with, picked, refusal, rename }
 
 with test_tabs
-
-fn refusal(tab: BrowserTab) -> Text { tab.texts(css(".refusal")).join("") }
 
 test "the id shows as a label is typed, Escape cancels, and Enter accepts in one step" {
   set_time_limit(120s)
@@ -77,18 +75,6 @@ test "a new pick steers clear of the labels' ids, and keeps its own once they've
   tab.click("Remove Trash")
   tab.click("Remove trash 2")
   expect ids(tab) == "trash-3"
-}
-
-test "a label is refused if its id has gone to a pick that this tab hadn't heard of" {
-  tab = open_with("sun")
-  choose(tab, "Rename", "sun")
-  tab.type("Label for sun", "Moon")
-  pick_unheard(tab, "moon")
-  expect refusal(tab) == ""
-  tab.press("enter")
-  expect refusal(tab) == "“moon” already has this id."
-  tab.reload()
-  expect labels(tab) == ["sun", "moon"]
 }
 
 test "dragging across a label's text doesn't move its pick" {

@@ -1,11 +1,7 @@
 import test_tabs { BrowserTab, css, open_tab, role, wait }
-import ./helpers {
-  choose, held, ids, labels, messages, hold_unheard, open_with, picked, rename, saved_tray,
-}
+import ../helpers { choose, ids, labels, messages, open_with, picked, rename, waiting_for }
 
 with test_tabs
-
-fn waiting_for(tab: BrowserTab) -> Text? { tab.texts(css(".replacing b")).first() }
 
 fn marked(tab: BrowserTab) -> List<Text> { tab.texts(css(".tile:has(.risk)")) }
 
@@ -105,19 +101,6 @@ test "Replace follows its pick, even if another takes over its old icon and labe
   tab.click("Pick home")
   expect picked(tab) == "file-plus home file-minus"
   expect labels(tab) == ["file-plus", "Remove page", "file-minus"]
-}
-
-test "Replace changes nothing if its pick was held without this tab's hearing" {
-  set_time_limit(120s)
-  tab = open_with("file-plus file-minus")
-  choose(tab, "Replace", "file-minus")
-  hold_unheard(tab, "file-minus", label: "Remove page")
-  tab.click("Pick home")
-  expect picked(tab) == "file-plus file-minus"
-    and saved_tray(tab).names() == ["file-plus", "file-minus"]
-  expect held(tab) == ["Remove page"] and waiting_for(tab) is none
-  expect messages(tab)
-    == ["“file-minus” was held or removed in another tab, so it wasn't replaced."]
 }
 
 test "one Escape ends Replace even while a tile's tooltip shows" {

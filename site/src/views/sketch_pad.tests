@@ -1,6 +1,6 @@
 import random
 import test_tabs { BrowserTab, css, open_tab }
-import ./helpers { labels, open_showing, picked, rename }
+import ../helpers { labels, open_showing, picked, rename }
 
 with test_tabs
 

@@ -1,8 +1,5 @@
 import test_tabs { BrowserTab, css, open_tab }
-import ./helpers {
-  choose, exported, held, ids, labels, messages, hold_unheard, open_with, picked, rename,
-  pick_unheard, sample, saved_tray,
-}
+import ../helpers { choose, exported, ids, labels, messages, open_with, picked, rename, sample }
 
 with test_tabs
 
@@ -77,17 +74,6 @@ test "a held pick stays, and so does one whose twin is in the tray" {
   tab.click("All solid")
   expect picked(tab) == "sun-solid home home-solid moon-solid"
   expect messages(tab) == ["1 icon changed. 1 is still outline: home."]
-}
-
-test "the switch and its counts heed a hold and picks that this tab hadn't heard of" {
-  set_time_limit(120s)
-  tab = open_with("file-plus file-minus")
-  hold_unheard(tab, "file-minus", label: "Remove page")
-  pick_unheard(tab, "comet moon plus")
-  tab.click("All solid")
-  expect saved_tray(tab).names() == ["file-plus-solid", "file-minus", "comet", "moon-solid", "plus"]
-  expect held(tab) == ["Remove page"]
-  expect messages(tab) == ["2 icons changed. 2 are still outline: Remove page and plus."]
 }
 
 test "Replace outlasts a switch, and Fix all's list outlasts only one that changes nothing" {

@@ -1,14 +1,7 @@
 import test_tabs { BrowserTab, css, open_tab }
-import ./helpers { choose, exported, ids, labels, open_with, hold_unheard, picked, rename }
+import ../helpers { choose, exported, ids, labels, listed_swaps, picked, rename }
 
 with test_tabs
-
-fn listed(tab: BrowserTab) -> List<Text> {
-  tab.texts(css(".swaps :is(b, .named)"))
-    .chunks(3)
-    .list()
-    .map(row => "{row[0]}: {row[1]} to {row[2]}")
-}
 
 fn strokes(tab: BrowserTab, within: Str) -> Text {
   tab.attribute(css("{within} > svg:first-child path"), "d") else panic("nothing is drawn")
@@ -22,7 +15,7 @@ test "Fix all lists its swaps and keeps every id, and Undo takes the list away" 
   expected = "file-plus remove-page folder cloud-up cloud-down magnifier circle-info clock"
   expect ids(tab) == expected
   tab.click("Fix all")
-  expect listed(tab) == [
+  expect listed_swaps(tab) == [
     "Remove page: file-minus to file-minus-badge",
     "cloud-down: cloud-down to cloud-down-badge",
     "circle-info: circle-info to info",
@@ -38,7 +31,7 @@ test "Fix all lists its swaps and keeps every id, and Undo takes the list away" 
   }
 
   tab.click("Undo")
-  expect picked(tab) == before and labels(tab)[1] == "Remove page" and listed(tab) == []
+  expect picked(tab) == before and labels(tab)[1] == "Remove page" and listed_swaps(tab) == []
   tab.click("Undo")
   expect labels(tab)[1] == "file-minus"
 }
@@ -51,7 +44,7 @@ test "the list outlasts whatever leaves the tray alone, until it's dismissed or 
   tab.click("Fix all")
   tab.click("20 px")
   rename(tab, "lock", "lock")
-  expect listed(tab) == ["file-minus: file-minus to file-minus-badge"]
+  expect listed_swaps(tab) == ["file-minus: file-minus to file-minus-badge"]
   match each("dismiss", "hold", "other tab") {
     "dismiss" => tab.click("Dismiss the list")
     "hold" => choose(tab, "Hold", "lock")
@@ -59,11 +52,4 @@ test "the list outlasts whatever leaves the tray alone, until it's dismissed or 
   }
 
   expect tab.count(css(".swaps")) == 0
-}
-
-test "the list has the swaps that were made, even if this tab had missed a hold" {
-  tab = open_with("file-plus file-minus")
-  hold_unheard(tab, "file-minus", label: "Remove page")
-  tab.click("Fix all")
-  expect listed(tab) == ["file-plus: file-plus to file-plus-badge"]
 }

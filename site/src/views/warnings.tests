@@ -1,5 +1,5 @@
 import test_tabs { BrowserTab, css, open_tab, role, wait }
-import ./helpers { open_with, rename }
+import ../helpers { open_with, rename }
 
 with test_tabs
 

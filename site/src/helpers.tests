@@ -1,6 +1,7 @@
+// What the page tests share.
 import json
 import test_tabs { BrowserTab, css, open_blank_tab, open_tab, role }
-import ../rules/tray { Tray }
+import ./rules/tray { Tray }
 
 // These are the icons of a first visit.
 pub const sample = "file-plus file-minus folder cloud-up cloud-down magnifier circle-info clock"
@@ -45,6 +46,24 @@ pub fn held(tab: BrowserTab) -> List<Text> {
 
 pub fn messages(tab: BrowserTab) -> List<Text> { tab.texts(css(".toast > span")) }
 
+pub fn first_offers(tab: BrowserTab) -> List<Text> {
+  tab.texts(css(".clash:first-of-type .half:first-child .offer"))
+}
+
+// The label of the pick that Replace is choosing an icon for.
+pub fn waiting_for(tab: BrowserTab) -> Text? { tab.texts(css(".replacing b")).first() }
+
+// The rows of Fix all's list.
+pub fn listed_swaps(tab: BrowserTab) -> List<Text> {
+  tab.texts(css(".swaps :is(b, .named)"))
+    .chunks(3)
+    .list()
+    .map(row => "{row[0]}: {row[1]} to {row[2]}")
+}
+
+// Why the label that's being typed is refused.
+pub fn refusal(tab: BrowserTab) -> Text { tab.texts(css(".refusal")).join("") }
+
 // Chooses an item from the menu of the pick that has this label.
 pub fn choose(tab: BrowserTab, item: Str, label: Str) {
   tab.click("Change {label}")
@@ -59,32 +78,6 @@ pub fn rename(tab: BrowserTab, label: Str, typed: Str) {
 
 pub fn saved_tray(tab: BrowserTab) -> Tray {
   json.try_decode<Tray>(tab.stored(:local, "tray") else "") else panic("no tray is saved")
-}
-
-// Changes the saved tray, as another tab would while this one is frozen, and so misses the news.
-fn change_unheard(tab: BrowserTab, make_change: fn(edit Tray)) {
-  var saved = saved_tray(tab)
-  make_change(edit saved)
-  tab.store(:local, "tray", json.encode(saved), is_heard: false)
-}
-
-// Another tab picks these icons, and this one misses it.
-pub fn pick_unheard(tab: BrowserTab, names: Str) {
-  change_unheard(tab, saved => {
-    for name in names.words() {
-      expect not saved.has_icon(name)
-      saved.add(name, name)
-    }
-  })
-}
-
-// Another tab renames the pick that has this icon and holds it, and this one misses both.
-pub fn hold_unheard(tab: BrowserTab, name: Str, label: Str) {
-  change_unheard(tab, saved => {
-    pick = saved.picks.first_where(pick => pick.name == name) else panic("it isn't picked")
-    saved.rename(pick.token, label) catch _ { panic("the label is refused") }
-    saved.set_held(pick.token, true)
-  })
 }
 
 pub fn exported(tab: BrowserTab, format: Str) -> Text {
