@@ -99,3 +99,18 @@ pub fn ids(tab: BrowserTab) -> Text {
   expect ids_in(exported(tab, "Sprite")) == in_strip
   in_strip
 }
+
+pub const pad = css("#pad")
+pub const tick = [(10.0, 50.0), (36.0, 80.0), (95.0, 18.0)]
+pub const zigzag = [(10.0, 10.0), (22.25, 12.25), (12.25, 24.25), (25.25, 27.25), (18.25, 15.25)]
+
+pub fn draw(tab: BrowserTab, points: [(F64, F64)], across: F64 = 0.0, down: F64 = 0.0) {
+  for index, (x, y) in points {
+    tab.point_at(pad, x + across, y + down)
+    if index == 0 { tab.pointer_down() }
+  }
+
+  tab.pointer_up()
+}
+
+pub fn ink(tab: BrowserTab) -> Text? { tab.attribute(css("#pad path"), "d") }

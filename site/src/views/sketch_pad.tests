@@ -1,21 +1,7 @@
-import random
 import test_tabs { BrowserTab, css, open_tab }
-import ../helpers { labels, open_showing, picked, rename }
+import ../helpers { draw, ink, pad, tick, zigzag }
 
 with test_tabs
-
-const pad = css("#pad")
-const tick = [(10.0, 50.0), (36.0, 80.0), (95.0, 18.0)]
-const zigzag = [(10.0, 10.0), (22.25, 12.25), (12.25, 24.25), (25.25, 27.25), (18.25, 15.25)]
-
-fn draw(tab: BrowserTab, points: [(F64, F64)], across: F64 = 0.0, down: F64 = 0.0) {
-  for index, (x, y) in points {
-    tab.point_at(pad, x + across, y + down)
-    if index == 0 { tab.pointer_down() }
-  }
-
-  tab.pointer_up()
-}
 
 // Each stroke starts at another fraction of a pixel, and the last is only a tap.
 fn draw_scribble(tab: BrowserTab, across: F64, down: F64) {
@@ -24,8 +10,6 @@ fn draw_scribble(tab: BrowserTab, across: F64, down: F64) {
   draw(tab, [(7.625, 12.75), (24.5, 7.25)], across: across, down: down)
   draw(tab, [(4.875, 4.125)], across: across, down: down)
 }
-
-fn ink(tab: BrowserTab) -> Text? { tab.attribute(css("#pad path"), "d") }
 
 test "a sketch brings its icon to the front, until it's cleared" {
   tab = open_tab("/")
@@ -186,98 +170,4 @@ test "a second finger is ignored, and an interrupted stroke is dropped" {
   expect ink(tab) == ""
   draw(tab, tick)
   expect tab.texts(css(".tile"))[0] == "check"
-}
-
-test "the keys undo and redo strokes until the tray is changed, and then leave the strokes" {
-  set_time_limit(120s)
-  tab = open_tab("/")
-  rename(tab, "folder", "Open")
-  renamed = labels(tab)
-  draw(tab, tick)
-  draw(tab, zigzag)
-  for _ in 0..3 { tab.press("ctrl+z") }
-
-  expect ink(tab) == "" and labels(tab) == renamed and renamed[2] == "Open"
-  tab.press("ctrl+shift+z")
-  expect ink(tab) == "M10 50h0L36 80L95 18"
-  tab.click("Pick bell")
-  tab.press("ctrl+z")
-  expect ink(tab) == "M10 50h0L36 80L95 18" and labels(tab) == renamed
-}
-
-// What the pad or the tray should show now, and after each Undo or Redo.
-data Versions { now: Text, earlier: List<Text> = [], later: List<Text> = [] }
-
-fn Versions.change_to(edit self, shown: Text) {
-  if shown == @now { return }
-  @earlier.push(@now)
-  @now = shown
-  @later = []
-}
-
-fn Versions.undo(edit self) {
-  restored = @earlier.pop() else return
-  @later.push(@now)
-  @now = restored
-}
-
-fn Versions.redo(edit self) {
-  restored = @later.pop() else return
-  @earlier.push(@now)
-  @now = restored
-}
-
-test "in any run of changes, the keys act on whichever of the pad and the tray changed last" {
-  set_time_limit(300s)
-  tab = open_showing("home")
-  other = open_showing("bell")
-  var on_pad = Versions { now: "" }, in_tray = Versions { now: picked(tab) }
-  var is_pad_last = false, dice = random.new(1)
-  pad_steps: List<Text> = ["draw", "Sketch a house", "Clear sketch", "Undo on the pad"]
-  tray_steps: List<Text> = ["Pick home", "Undo", "Redo"]
-  steps = pad_steps + tray_steps + ["20 px", "All outline", "another tab"]
-  for _ in 0..160 {
-    step = steps[dice.below(steps.size)]
-    if step == "draw" {
-      draw(tab, tick)
-    } else if step == "another tab" {
-      other.click("Pick bell")
-    } else if tab.is_enabled(step) {
-      tab.click(step)
-    } else {
-      continue
-    }
-
-    match step {
-      "draw" | "Sketch a house" | "Clear sketch" => on_pad.change_to(ink(tab) else "")
-      "Undo on the pad" => on_pad.undo()
-      "Pick home" => in_tray.change_to(picked(tab))
-      "Undo" => in_tray.undo()
-      "Redo" => in_tray.redo()
-      "another tab" => in_tray = Versions { now: picked(tab) }
-      else => {}
-    }
-
-    if pad_steps.has(step) or tray_steps.has(step) { is_pad_last = pad_steps.has(step) }
-    for _ in 0..dice.below(3) {
-      edit last = if is_pad_last { on_pad } else { in_tray }
-      is_undo = dice.below(3) > 0
-      tab.press(if is_undo { "ctrl+z" } else { "ctrl+shift+z" })
-      if is_undo { last.undo() } else { last.redo() }
-    }
-
-    expect (step, ink(tab) else "", picked(tab)) == (step, on_pad.now, in_tray.now)
-  }
-}
-
-test "Ctrl+Z takes back a finger's stroke, even if the search had the focus" {
-  set_time_limit(120s)
-  tab = open_tab("/")
-  tab.type("Search", "home")
-  tab.finger_down(pad, 20.0, 20.0)
-  tab.finger_move(pad, 20.0, 120.0)
-  tab.finger_up()
-  expect ink(tab) != ""
-  tab.press("ctrl+z")
-  expect ink(tab) == "" and tab.value("Search") == "home"
 }

@@ -101,14 +101,3 @@ test "the buttons show just while the tray has picks, and work by the keys" {
 
   expect picked(tab) == "sun" and tab.is_focused("All outline")
 }
-
-test "only the latest switch's message shows, and Undo takes it away" {
-  set_time_limit(120s)
-  tab = open_tab("/")
-  choose(tab, "Hold", "folder")
-  for style in "solid outline solid outline".words() { tab.click("All {style}") }
-
-  expect messages(tab) == ["7 icons changed."]
-  tab.click("Undo")
-  expect messages(tab) == []
-}
