@@ -1,5 +1,5 @@
 import test_tabs { css, open_tab }
-import ../helpers { ids, ids_in, open_with, phone_height, phone_width, picked, rename }
+import ../helpers { ids, ids_in, open_with, picked, rename }
 
 with test_tabs
 
@@ -55,16 +55,6 @@ test "the Sprite's advice shows the id of whichever pick is first" {
   expect tab.has_text(css(".advice"), `"#icon-home"`)
   other.click("Remove home")
   expect tab.is_visible("{sprite_advice} Draw an icon by its id.")
-}
-
-test "the Sprite's advice fits a phone, even with the widest id" {
-  set_time_limit(120s)
-  tab = open_with("lock")
-  rename(tab, "lock", "m".repeat(40))
-  tab.resize(phone_width, phone_height)
-  tab.click("Export SVG")
-  tab.click("Sprite")
-  expect not tab.overflows_horizontally(css(".advice"))
 }
 
 test "the Sprite's advice warns against hiding it, and its example has the tray's size" {

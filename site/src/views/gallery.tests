@@ -1,4 +1,4 @@
-import test_tabs { css, open_tab, wait }
+import test_tabs { css, open_tab, role, wait }
 import ../helpers { choose, held, ids, labels, messages, open_with, picked, rename }
 
 with test_tabs
@@ -106,4 +106,28 @@ test "a hold alone keeps a pick from a click, and so does a label that differs o
   for name in ["sun", "moon"] { tab.click("Pick {name}") }
 
   expect labels(tab) == []
+}
+
+test "the gallery warns of a look-alike before it's picked" {
+  tab = open_with("lock")
+  expect tab.texts(css(".tile:has(.risk)")) == ["unlock"]
+  expect tab.attribute("Pick unlock", "data-tip") == "Looks like lock in your tray"
+  tab.click("Remove lock")
+  expect tab.count(css(".risk")) == 0
+}
+
+test "the gallery's warning calls a pick by its label, whatever its icon" {
+  set_time_limit(120s)
+  tab = open_with("lock home")
+
+  // Otherwise the hover would have to scroll to the tile, and a scroll hides a tooltip.
+  tab.type("Search", "unlock")
+  rename(tab, "lock", "Private files")
+  expect tab.attribute("Pick unlock", "data-tip") == "Looks like Private files in your tray"
+  tab.click("All solid")
+  expect tab.attribute("Pick unlock-solid", "data-tip") == "Looks like Private files in your tray"
+  rename(tab, "Private files", "W".repeat(40))
+  tab.hover("Pick unlock-solid")
+  wait(1s)
+  expect tab.has_text(role(:tooltip), "WWW") and not tab.overflows_horizontally(role(:tooltip))
 }

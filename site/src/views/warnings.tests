@@ -1,5 +1,5 @@
-import test_tabs { BrowserTab, css, open_tab, role, wait }
-import ../helpers { open_with, rename }
+import test_tabs { BrowserTab, css, open_tab }
+import ../helpers { open_with }
 
 with test_tabs
 
@@ -22,30 +22,6 @@ test "the warning follows the toolbar's size and the strictness" {
   tab.type("Strictness", "Strict: from 70% alike")
   expect verdict(tab) == "1 pair looks alike at 24 px"
   expect tab.texts(css(".pick.clashing")) == ["circle-plus", "circle-x"]
-}
-
-test "the gallery warns of a look-alike before it's picked" {
-  tab = open_with("lock")
-  expect tab.texts(css(".tile:has(.risk)")) == ["unlock"]
-  expect tab.attribute("Pick unlock", "data-tip") == "Looks like lock in your tray"
-  tab.click("Remove lock")
-  expect tab.count(css(".risk")) == 0
-}
-
-test "the gallery's warning calls a pick by its label, whatever its icon" {
-  set_time_limit(120s)
-  tab = open_with("lock home")
-
-  // Otherwise the hover would have to scroll to the tile, and a scroll hides a tooltip.
-  tab.type("Search", "unlock")
-  rename(tab, "lock", "Private files")
-  expect tab.attribute("Pick unlock", "data-tip") == "Looks like Private files in your tray"
-  tab.click("All solid")
-  expect tab.attribute("Pick unlock-solid", "data-tip") == "Looks like Private files in your tray"
-  rename(tab, "Private files", "W".repeat(40))
-  tab.hover("Pick unlock-solid")
-  wait(1s)
-  expect tab.has_text(role(:tooltip), "WWW") and not tab.overflows_horizontally(role(:tooltip))
 }
 
 test "the loupe colors only the pixels that the other icon lacks" {
