@@ -1,8 +1,18 @@
-// The shortcuts, and using the page by the keys alone or at random.
+// README.md's example, the shortcuts, and using the page by the keys alone or at random.
 import test_tabs { css, open_tab }
-import ./helpers { held, labels, open_with, picked }
+import ./helpers { held, ids, labels, messages, open_with, picked, rename, verdict }
 
 with test_tabs
+
+test "a first visit's look-alikes are fixed, and exported in order under their labels" {
+  set_time_limit(120s)
+  tab = open_tab("/")
+  expect verdict(tab) == "3 pairs look alike at 16 px"
+  tab.click("Fix all")
+  expect messages(tab) == ["Swapped 3 icons."] and verdict(tab) == "No look-alikes at 16 px"
+  rename(tab, "magnifier", "Find")
+  expect ids(tab) == "file-plus file-minus folder cloud-up cloud-down find circle-info clock"
+}
 
 test "T goes to the tray, E exports, and / goes to the search" {
   tab = open_with("sun moon")

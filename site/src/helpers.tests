@@ -64,6 +64,11 @@ pub fn listed_swaps(tab: BrowserTab) -> List<Text> {
 // Why the label that's being typed is refused.
 pub fn refusal(tab: BrowserTab) -> Text { tab.texts(css(".refusal")).join("") }
 
+pub fn verdict(tab: BrowserTab) -> Text { tab.texts(css(".verdict p")).join("") }
+
+// How alike each flagged pair is.
+pub fn percents(tab: BrowserTab) -> List<Text> { tab.texts(css(".percent b")) }
+
 // Chooses an item from the menu of the pick that has this label.
 pub fn choose(tab: BrowserTab, item: Str, label: Str) {
   tab.click("Change {label}")

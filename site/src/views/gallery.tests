@@ -14,6 +14,16 @@ test "a word finds icons by what they mean" {
   expect not tab.is_visible(css(".completions"))
 }
 
+test "every word of a search must match" {
+  tab = open_tab("/")
+  tab.type("Search", "solid home")
+  expect tab.texts(css(".tile")) == ["home-solid"]
+  for query in ["home outline", "trash can"] {
+    tab.type("Search", query)
+    expect tab.texts(css(".tile")) == []
+  }
+}
+
 test "facets narrow the results, and count what each would show" {
   tab = open_tab("/")
   tab.type("Search", "settings")
@@ -82,6 +92,18 @@ test "a click in the gallery leaves a pick that Fix all has swapped" {
   tab.click("Pick file-minus-badge")
   expect picked(tab).starts_with("file-plus file-minus-badge folder ")
   expect ids(tab).starts_with("file-plus file-minus folder ")
+}
+
+test "a click in the gallery leaves a pick whose style was switched, until it's switched back" {
+  set_time_limit(120s)
+  tab = open_with("home bell")
+  tab.click("All solid")
+  tab.click("Pick home-solid")
+  expect picked(tab) == "home-solid bell-solid"
+  expect messages(tab) == ["“home” has a label of its own, so you can only remove it in the tray."]
+  tab.click("All outline")
+  tab.click("Pick home")
+  expect picked(tab) == "bell"
 }
 
 test "a double click on a tile counts as one click" {

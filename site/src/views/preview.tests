@@ -1,5 +1,5 @@
-import test_tabs { css }
-import ../helpers { open_with }
+import test_tabs { css, open_tab }
+import ../helpers { open_with, percents }
 
 with test_tabs
 
@@ -16,4 +16,14 @@ test "the preview is in the tray's order" {
   tab = open_with("minus sun home")
   expect tab.count(css(".on-light svg")) == 3
   expect tab.attribute(css(".on-light svg:first-child path"), "d") == "M5 12L19 12"
+}
+
+// test/squint-blurs.mjs checks that this class blurs the icons.
+test "Squint marks the preview for blurring, changes no percent, and is off after a reload" {
+  tab = open_tab("/")
+  tab.click("Squint")
+  expect tab.is_checked("Squint") and tab.count(css(".squinting .bar")) == 2
+  expect percents(tab) == ["91%", "89%", "87%"]
+  tab.reload()
+  expect not tab.is_checked("Squint") and tab.count(css(".squinting")) == 0
 }

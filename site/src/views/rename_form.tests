@@ -1,5 +1,5 @@
-import test_tabs { css }
-import ../helpers { choose, ids, labels, open_with, picked, refusal, rename }
+import test_tabs { css, open_tab }
+import ../helpers { choose, ids, labels, open_with, picked, refusal, rename, sample }
 
 with test_tabs
 
@@ -84,4 +84,13 @@ test "dragging across a label's text doesn't move its pick" {
   tab.drag("Label for moon", css(".picks li", text: "sun"))
   tab.click("Cancel renaming")
   expect picked(tab) == "sun moon"
+}
+
+test "a label that's typed but not accepted isn't exported, and its form stays open" {
+  set_time_limit(120s)
+  tab = open_tab("/")
+  choose(tab, "Rename", "folder")
+  tab.type("Label for folder", "Open")
+  expect ids(tab) == sample
+  expect tab.value("Label for folder") == "Open"
 }

@@ -1,9 +1,9 @@
-import test_tabs { BrowserTab, css, open_tab }
-import ../helpers { choose, exported, ids, labels, messages, open_with, picked, rename, sample }
+import test_tabs { css, open_tab }
+import ../helpers {
+  choose, exported, ids, labels, messages, open_with, percents, picked, rename, sample,
+}
 
 with test_tabs
-
-fn percents(tab: BrowserTab) -> List<Text> { tab.texts(css(".percent b")) }
 
 test "the sample goes solid under the same ids, and comes back" {
   set_time_limit(120s)

@@ -1,16 +1,14 @@
-import test_tabs { BrowserTab, css, open_tab }
-import ../helpers { open_with }
+import test_tabs { css, open_tab }
+import ../helpers { open_with, percents, verdict }
 
 with test_tabs
-
-fn verdict(tab: BrowserTab) -> Text { tab.texts(css(".verdict p")).join("") }
 
 test "the sample toolbar's pairs are flagged, with the most alike first" {
   tab = open_tab("/")
   expect verdict(tab) == "3 pairs look alike at 16 px"
   expect tab.texts(css(".clash h3"))
     == ["cloud-up", "cloud-down", "file-plus", "file-minus", "circle-info", "clock"]
-  expect tab.texts(css(".percent b")) == ["91%", "89%", "87%"]
+  expect percents(tab) == ["91%", "89%", "87%"]
   expect tab.texts(css(".pick:not(.clashing)")) == ["folder", "magnifier"]
 }
 

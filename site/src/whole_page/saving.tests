@@ -1,6 +1,6 @@
-// What the page does with a saved tray that's old, spoiled, or can't be replaced.
+// What the page does when what's saved is old or spoiled, or a change can't be saved.
 import test_tabs { BrowserTab, open_tab }
-import ../helpers { held, labels, picked, sample }
+import ../helpers { held, labels, messages, picked, sample, verdict }
 
 with test_tabs
 
@@ -83,4 +83,14 @@ test "the notice goes even if the change can't be saved" {
   expect picked(tab) == "{sample} home" and not tab.is_visible(notice)
   tab.click("12 px")
   expect picked(tab) == "{sample} home" and not tab.is_visible(notice)
+}
+
+test "saved settings that can't be read give way to 16 px and Normal, with no notice" {
+  tab = open_tab("/")
+  tab.click("24 px")
+  tab.type("Strictness", "Strict: from 70% alike")
+  tab.store(:local, "settings", `{oops`, is_heard: false)
+  tab.reload()
+  expect verdict(tab) == "3 pairs look alike at 16 px" and tab.value("Strictness") == "normal"
+  expect not tab.is_visible(notice) and messages(tab) == []
 }
