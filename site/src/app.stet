@@ -44,8 +44,8 @@ view Page() {
       :export => @is_exporting = not toolbar.picks.is_empty()
       :undo if last_change.part == :sketch => finder.undo_sketch()
       :redo if last_change.part == :sketch => finder.redo_sketch()
-      :undo => toolbar.step_back()
-      :redo => toolbar.step_forward()
+      :undo => toolbar.step(:back)
+      :redo => toolbar.step(:forward)
     }
   }
 

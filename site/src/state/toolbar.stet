@@ -9,7 +9,7 @@ import ../rules/clashes { find_clashes, rival_of }
 import ../rules/label { Refusal }
 import ../rules/likeness { Strictness, Thumbnail, shrink }
 import ../rules/pixels { ToolbarSize }
-import ../rules/tray { Pick, Switched, Tray }
+import ../rules/tray { Drawn, Pick, Switched, Tray }
 import ./finder
 import ./last_change
 
@@ -93,8 +93,7 @@ pub fn set_held(token: Text, is_held: Bool) { change(it => it.set_held(token, is
 
 pub fn remove(token: Text) { change(it => it.remove(token)) }
 
-// Removes whichever pick has this icon by now.
-// Returns the pick that has this icon, if it had to stay.
+// Removes the pick that has this icon, or else returns it, if it has to stay.
 pub fn unpick(name: Text) -> Pick? {
   change(it => it.unpick(name))
   @saved.value.picks.first_where(pick => pick.name == name)
@@ -104,10 +103,9 @@ pub fn move(token: Text, next: Text?) { change(it => it.move(token, next)) }
 
 // Does nothing if another tab's change has made the offer a bad one.
 pub fn swap(token: Text, incoming: Text) {
-  catch_up()
-  if offers_for(token).any(offer => offer.icon.name == incoming) {
-    change(it => it.swap(token, incoming))
-  }
+  change(it => {
+    if offers_for(token).any(offer => offer.icon.name == incoming) { it.swap(token, incoming) }
+  })
 }
 
 pub fn start_replacing(token: Text) {
@@ -133,53 +131,47 @@ pub fn finish_replacing(incoming: Text) -> Replacement {
 // Swaps out every unheld look-alike that has an exact alternative, as one step, and returns how
 // many.
 pub fn untangle() -> Int {
-  catch_up()
-  var repaired = copy @saved.value
-  repaired.untangle(@thumbnails, @strictness)
+  made = change(it => {
+    it.untangle(@thumbnails, @strictness)
+    swaps_between(@picks, it.look_up(@thumbnails))
+  })
+
+  if not made.is_empty() { @swaps = made }
+  made.size
+}
+
+fn swaps_between(before: [Drawn], after: [Drawn]) -> List<Swap> {
   var made = List<Swap>()
-  for place, after in repaired.look_up(@thumbnails) {
-    before = @picks[place].thumbnail.icon
-    if after.pick.name != before.name {
-      made.push(Swap { label: after.pick.label.text, before, after: after.thumbnail.icon })
+  for place, now in after {
+    was = before[place].thumbnail.icon
+    if now.pick.name != was.name {
+      made.push(Swap { label: now.pick.label.text, before: was, after: now.thumbnail.icon })
     }
   }
 
-  if made.is_empty() { return 0 }
-  save(repaired)
-  @swaps = made
-  @swaps.size
+  made
 }
 
-pub fn switch_style(style: Style) -> Switched {
-  catch_up()
-  var restyled = copy @saved.value
-  switched = restyled.switch_style(@thumbnails, style)
-  save(restyled)
-  switched
-}
+pub fn switch_style(style: Style) -> Switched { change(it => it.switch_style(@thumbnails, style)) }
 
 pub fn dismiss_swaps() { @swaps = [] }
 
-pub fn clear() {
-  catch_up()
-  save(Tray())
-}
+pub fn clear() { change(it => it = Tray()) }
 
-pub fn load_sample() {
-  catch_up()
-  save(Tray(sample))
-}
+pub fn load_sample() { change(it => it = Tray(sample)) }
 
-pub fn step_back() {
+pub type Direction = back | forward
+
+// Undo is a step back, and Redo a step forward.
+pub fn step(direction: Direction) {
   catch_up()
   var restored = copy @saved.value
-  if @history.undo(edit restored) { set_tray(restored) }
-}
+  has_moved = match direction {
+    :back => @history.undo(edit restored)
+    :forward => @history.redo(edit restored)
+  }
 
-pub fn step_forward() {
-  catch_up()
-  var restored = copy @saved.value
-  if @history.redo(edit restored) { set_tray(restored) }
+  if has_moved { set_tray(restored) }
 }
 
 pub fn set_size(chosen: ToolbarSize) {
@@ -198,17 +190,18 @@ pub fn catch_up() {
   @settings.read_again()
 }
 
-fn change<E>(make_change: fn(edit Tray) fails E) {
+// This is the way to alter the tray. It starts from what any tab saved last, and makes one step of
+// Undo, unless the tray ends up as it was. Returns what `make_change` does.
+fn change<R: Owned, E>(make_change: fn(edit Tray) -> R fails E) -> R {
   catch_up()
   var changed = copy @saved.value
-  make_change(edit changed)
-  save(changed)
-}
+  outcome = make_change(edit changed)
+  if changed != @saved.value {
+    @history.record(@saved.value)
+    set_tray(changed)
+  }
 
-fn save(changed: Tray) {
-  if changed == @saved.value { return }
-  @history.record(@saved.value)
-  set_tray(changed)
+  outcome
 }
 
 fn set_tray(changed: Tray) {

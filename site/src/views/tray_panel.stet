@@ -15,13 +15,13 @@ pub view TrayPanel(on.export) {
         label="Undo"
         icon={icons.undo_2}
         disabled={not toolbar.can_undo}
-        on.click={toolbar.step_back()}
+        on.click={toolbar.step(:back)}
       />
       <ToolButton
         label="Redo"
         icon={icons.redo_2}
         disabled={not toolbar.can_redo}
-        on.click={toolbar.step_forward()}
+        on.click={toolbar.step(:forward)}
       />
       <ToolButton
         label="Empty the tray"
