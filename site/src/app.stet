@@ -41,7 +41,7 @@ view Page() {
     match shortcut {
       :search => Window.focus("search")
       :tray => Window.focus("tray")
-      :export => @is_exporting = not toolbar.picks.is_empty()
+      :export => @is_exporting = not toolbar.shown_picks.is_empty()
       :undo if last_change.part == :sketch => finder.undo_sketch()
       :redo if last_change.part == :sketch => finder.redo_sketch()
       :undo => toolbar.step(:back)
@@ -79,7 +79,7 @@ view WayToTray() {
   <button class="primary to-tray" on.click={Window.scroll_to("tray")}>
     <icons.Icon name={icons.arrow_down}/>
     <span>
-      "Tray: {toolbar.picks.size.with_noun("icon", "icons")}, "
+      "Tray: {toolbar.shown_picks.size.with_noun("icon", "icons")}, "
       "{toolbar.warnings.size.with_noun("pair", "pairs")} alike"
     </span>
   </button>

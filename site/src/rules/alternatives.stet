@@ -1,26 +1,27 @@
-// Finds clearer icons to stand in for one that clashes.
+// Finds clearer icons to stand in for one that clashes. `catalog` has a thumbnail of every icon,
+// and `thumbnails` has those of the tray's picks, in order.
 import ../catalog/icon { Icon, Look }
 import ./likeness { Strictness, Thumbnail, clashes_are_mutual, do_clash }
 
 // Lists the icons that could replace the pick at `place`, with the closest in meaning first.
 pub fn alternatives(
   catalog: [Thumbnail],
-  picks: [Thumbnail],
+  thumbnails: [Thumbnail],
   place: Int,
   strictness: Strictness,
 ) -> List<Thumbnail> {
-  require 0 <= place < picks.size
-  claim every offer in result { share_a_keyword(picks[place].icon, offer.icon) }
-  claim every offer in result { is_distinct(offer, picks, place, strictness) }
+  require 0 <= place < thumbnails.size
+  claim every offer in result { share_a_keyword(thumbnails[place].icon, offer.icon) }
+  claim every offer in result { is_distinct(offer, thumbnails, place, strictness) }
   claim every offer in result {
-    every pick in picks { pick.icon.name != offer.icon.name }
+    every thumbnail in thumbnails { thumbnail.icon.name != offer.icon.name }
   }
 
-  claim every offer in result { keeps_the_sense(offer.icon, picks[place].icon) }
+  claim every offer in result { keeps_the_sense(offer.icon, thumbnails[place].icon) }
 
   // No offer is about something that the old icon wasn't.
   claim every offer in result {
-    every word in offer.icon.subject { picks[place].icon.has_keyword(word) }
+    every word in offer.icon.subject { thumbnails[place].icon.has_keyword(word) }
   }
 
   // Each comes from the catalog, and none is repeated.
@@ -28,18 +29,18 @@ pub fn alternatives(
 
   // Nothing that qualifies is held back.
   claim every entry in catalog {
-    if keeps_the_sense(entry.icon, picks[place].icon)
-        and is_distinct(entry, picks, place, strictness) {
-      picks.any(pick => pick.icon.name == entry.icon.name)
+    if keeps_the_sense(entry.icon, thumbnails[place].icon)
+        and is_distinct(entry, thumbnails, place, strictness) {
+      thumbnails.any(thumbnail => thumbnail.icon.name == entry.icon.name)
         or result.any(offer => offer.icon.name == entry.icon.name)
     }
   }
 
-  original = picks[place].icon
+  original = thumbnails[place].icon
   var offers = catalog.filter(entry => {
     can_stand_for(entry.icon, original)
-      and picks.all(pick => pick.icon.name != entry.icon.name)
-      and stands_apart(entry, picks, place, strictness)
+      and thumbnails.all(thumbnail => thumbnail.icon.name != entry.icon.name)
+      and stands_apart(entry, thumbnails, place, strictness)
   })
 
   offers.sort_by(offer => remoteness(offer.icon, original))
@@ -67,14 +68,14 @@ pub proof fn looks_make_no_alternative(
 
 fn stands_apart(
   candidate: Thumbnail,
-  picks: [Thumbnail],
+  thumbnails: [Thumbnail],
   place: Int,
   strictness: Strictness,
 ) -> Bool {
-  claim result == is_distinct(candidate, picks, place, strictness)
+  claim result == is_distinct(candidate, thumbnails, place, strictness)
 
-  for other, pick in picks {
-    if other != place and do_clash(candidate, pick, strictness) { return false }
+  for other, thumbnail in thumbnails {
+    if other != place and do_clash(candidate, thumbnail, strictness) { return false }
   }
 
   true
@@ -109,45 +110,47 @@ pub type Remedy = release_for_exact(place: Int) | choose_by_hand | release | no_
 // which of the picks that clash have any alternative.
 pub fn remedy(
   catalog: [Thumbnail],
-  picks: [Thumbnail],
+  thumbnails: [Thumbnail],
   is_held: [Bool],
   strictness: Strictness,
 ) -> Remedy {
-  require is_held.size == picks.size
-  spec are_held_settled = every place in 0..picks.size {
-    not is_held[place] or is_settled(catalog, picks, place, strictness)
+  require is_held.size == thumbnails.size
+  spec are_held_settled = every place in 0..thumbnails.size {
+    not is_held[place] or is_settled(catalog, thumbnails, place, strictness)
   }
 
   // No other advice is given while a release would bring an exact alternative.
   claim (result is not :release_for_exact(_)) == are_held_settled
   claim if result is :release_for_exact(first) {
-    0 <= first < picks.size
+    0 <= first < thumbnails.size
       and is_held[first]
-      and not is_settled(catalog, picks, first, strictness)
+      and not is_settled(catalog, thumbnails, first, strictness)
       and every place in 0..first {
-        not is_held[place] or is_settled(catalog, picks, place, strictness)
+        not is_held[place] or is_settled(catalog, thumbnails, place, strictness)
       }
   }
 
   claim (result == :choose_by_hand)
-    == (are_held_settled and any place in 0..picks.size {
-      not is_held[place] and can_be_mended(catalog, picks, place, strictness)
+    == (are_held_settled and any place in 0..thumbnails.size {
+      not is_held[place] and can_be_mended(catalog, thumbnails, place, strictness)
     })
 
   claim (result != :no_swap)
-    == any place in 0..picks.size { can_be_mended(catalog, picks, place, strictness) }
+    == any place in 0..thumbnails.size { can_be_mended(catalog, thumbnails, place, strictness) }
 
-  for place, pick in picks {
-    if not is_held[place] or stands_apart(pick, picks, place, strictness) { continue }
-    offers = alternatives(catalog, picks, place, strictness)
-    if offers.any(offer => is_exact(offer.icon, pick.icon)) { return :release_for_exact(place) }
+  for place, thumbnail in thumbnails {
+    if not is_held[place] or stands_apart(thumbnail, thumbnails, place, strictness) { continue }
+    offers = alternatives(catalog, thumbnails, place, strictness)
+    if offers.any(offer => is_exact(offer.icon, thumbnail.icon)) {
+      return :release_for_exact(place)
+    }
   }
 
   var would_release_help = false
-  for place, pick in picks {
+  for place, thumbnail in thumbnails {
     if is_held[place] and would_release_help { continue }
-    if stands_apart(pick, picks, place, strictness) { continue }
-    if alternatives(catalog, picks, place, strictness).is_empty() { continue }
+    if stands_apart(thumbnail, thumbnails, place, strictness) { continue }
+    if alternatives(catalog, thumbnails, place, strictness).is_empty() { continue }
     if not is_held[place] { return :choose_by_hand }
     would_release_help = true
   }
@@ -159,14 +162,14 @@ pub fn remedy(
 // starts from the end, so that of two look-alikes it's the earlier that stays.
 pub fn untangled(
   catalog: [Thumbnail],
-  picks: [Thumbnail],
+  thumbnails: [Thumbnail],
   is_held: [Bool],
   strictness: Strictness,
 ) -> List<Thumbnail> {
-  require is_held.size == picks.size
-  claim is_fair_repair(result, picks, catalog, strictness)
-  claim every place, pick in picks {
-    if is_held[place] { identical(result[place], pick) }
+  require is_held.size == thumbnails.size
+  claim is_fair_repair(result, thumbnails, catalog, strictness)
+  claim every place, thumbnail in thumbnails {
+    if is_held[place] { identical(result[place], thumbnail) }
   }
 
   claim every place in 0..result.size {
@@ -176,39 +179,41 @@ pub fn untangled(
   claim terminates
 
   // No pick loses a keyword, or changes its style.
-  claim every place, pick in picks {
-    every word in pick.icon.meaning + pick.icon.subject {
+  claim every place, thumbnail in thumbnails {
+    every word in thumbnail.icon.meaning + thumbnail.icon.subject {
       result[place].icon.meaning.has(word) or result[place].icon.subject.has(word)
     }
   }
 
-  claim every place, pick in picks { result[place].icon.is_solid() == pick.icon.is_solid() }
+  claim every place, thumbnail in thumbnails {
+    result[place].icon.is_solid() == thumbnail.icon.is_solid()
+  }
 
   // The tray would drop a repeat, and so lose an icon.
-  claim if has_no_repeats(picks) { has_no_repeats(result) }
+  claim if has_no_repeats(thumbnails) { has_no_repeats(result) }
 
-  var repaired: List<Thumbnail> = picks
-  spec var is_original = picks.map(_ => true)
+  var repaired: List<Thumbnail> = thumbnails
+  spec var is_original = thumbnails.map(_ => true)
 
   // An icon that's swapped out may have been all that blocked another's alternative.
   loop {
-    invariant is_under_way(repaired, picks, is_original, catalog, strictness)
-    invariant every kept, pick in picks {
-      if is_held[kept] { identical(repaired[kept], pick) }
+    invariant is_under_way(repaired, thumbnails, is_original, catalog, strictness)
+    invariant every kept, thumbnail in thumbnails {
+      if is_held[kept] { identical(repaired[kept], thumbnail) }
     }
 
     decreases is_original.count_of(true)
 
     spec originals = is_original.count_of(true)
     var has_swapped = false
-    for place in reverse 0..picks.size {
-      invariant is_under_way(repaired, picks, is_original, catalog, strictness)
-      invariant every kept, pick in picks {
-        if is_held[kept] { identical(repaired[kept], pick) }
+    for place in reverse 0..thumbnails.size {
+      invariant is_under_way(repaired, thumbnails, is_original, catalog, strictness)
+      invariant every kept, thumbnail in thumbnails {
+        if is_held[kept] { identical(repaired[kept], thumbnail) }
       }
 
       invariant is_original.count_of(true) <= originals - if has_swapped { 1 } else { 0 }
-      invariant has_swapped or every done in place + 1..picks.size {
+      invariant has_swapped or every done in place + 1..thumbnails.size {
         is_held[done] or is_settled(catalog, repaired, done, strictness)
       }
 
@@ -217,7 +222,7 @@ pub fn untangled(
       exact = offers.find_where(offer => is_exact(offer.icon, repaired[place].icon))
       prove if exact is none { is_settled(catalog, repaired, place, strictness) }
       best = offers[exact else continue]
-      proof a_swap_is_fair(repaired, picks, catalog, place, best, strictness)
+      proof a_swap_is_fair(repaired, thumbnails, catalog, place, best, strictness)
       repaired[place] = best
       has_swapped = true
       spec is_original = is_original.with_item_at(place, false)
@@ -230,29 +235,32 @@ pub fn untangled(
 // A repair is still fair once an icon that clashes has given way to an exact alternative.
 proof fn a_swap_is_fair(
   repaired: [Thumbnail],
-  picks: [Thumbnail],
+  thumbnails: [Thumbnail],
   catalog: [Thumbnail],
   place: Int,
   best: Thumbnail,
   strictness: Strictness,
 ) {
-  require is_fair_repair(repaired, picks, catalog, strictness)
-  require 0 <= place < picks.size and not is_distinct(repaired[place], repaired, place, strictness)
+  require is_fair_repair(repaired, thumbnails, catalog, strictness)
+  require 0 <= place < thumbnails.size
+    and not is_distinct(repaired[place], repaired, place, strictness)
   require catalog.count_of(best) > 0 and is_alternative(best, repaired, place, strictness)
   require loses_nothing(best.icon, repaired[place].icon)
-  claim is_fair_repair(repaired.with_item_at(place, best), picks, catalog, strictness)
+  claim is_fair_repair(repaired.with_item_at(place, best), thumbnails, catalog, strictness)
 
   // This swap can't spoil an earlier one, since a clash goes both ways.
-  claim every other, pick in repaired { other == place or not do_clash(pick, best, strictness) }
+  claim every other, thumbnail in repaired {
+    other == place or not do_clash(thumbnail, best, strictness)
+  }
 
-  prove every pick in repaired {
-    do_clash(pick, best, strictness) == do_clash(best, pick, strictness)
+  prove every thumbnail in repaired {
+    do_clash(thumbnail, best, strictness) == do_clash(best, thumbnail, strictness)
   } by {
-    clashes_are_mutual(pick, best, strictness)
+    clashes_are_mutual(thumbnail, best, strictness)
   }
 
   // No icon that was swapped in clashes, so this clash was there from the start.
-  prove identical(repaired[place], picks[place])
+  prove identical(repaired[place], thumbnails[place])
 }
 
 spec fn share_a_keyword(first: Icon, second: Icon) -> Bool {
@@ -277,12 +285,12 @@ spec fn loses_nothing(candidate: Icon, original: Icon) -> Bool {
 // Whether `candidate` clashes with none of the picks, apart from the one at `place`.
 spec fn is_distinct(
   candidate: Thumbnail,
-  picks: [Thumbnail],
+  thumbnails: [Thumbnail],
   place: Int,
   strictness: Strictness,
 ) -> Bool {
-  every other in 0..picks.size {
-    other == place or not do_clash(candidate, picks[other], strictness)
+  every other in 0..thumbnails.size {
+    other == place or not do_clash(candidate, thumbnails[other], strictness)
   }
 }
 
@@ -305,63 +313,63 @@ spec fn is_fair_repair(
 
 spec fn is_alternative(
   entry: Thumbnail,
-  picks: [Thumbnail],
+  thumbnails: [Thumbnail],
   place: Int,
   strictness: Strictness,
 ) -> Bool {
-  require 0 <= place < picks.size
+  require 0 <= place < thumbnails.size
 
-  keeps_the_sense(entry.icon, picks[place].icon)
-    and is_distinct(entry, picks, place, strictness)
-    and not picks.any(pick => pick.icon.name == entry.icon.name)
+  keeps_the_sense(entry.icon, thumbnails[place].icon)
+    and is_distinct(entry, thumbnails, place, strictness)
+    and not thumbnails.any(thumbnail => thumbnail.icon.name == entry.icon.name)
 }
 
 // The pick at `place` clashes, and has an alternative.
 spec fn can_be_mended(
   catalog: [Thumbnail],
-  picks: [Thumbnail],
+  thumbnails: [Thumbnail],
   place: Int,
   strictness: Strictness,
 ) -> Bool {
-  require 0 <= place < picks.size
+  require 0 <= place < thumbnails.size
 
-  not is_distinct(picks[place], picks, place, strictness)
-    and any entry in catalog { is_alternative(entry, picks, place, strictness) }
+  not is_distinct(thumbnails[place], thumbnails, place, strictness)
+    and any entry in catalog { is_alternative(entry, thumbnails, place, strictness) }
 }
 
 // The pick at `place` clashes with nothing, or else it has no exact alternative.
 spec fn is_settled(
   catalog: [Thumbnail],
-  picks: [Thumbnail],
+  thumbnails: [Thumbnail],
   place: Int,
   strictness: Strictness,
 ) -> Bool {
-  require 0 <= place < picks.size
+  require 0 <= place < thumbnails.size
 
-  is_distinct(picks[place], picks, place, strictness) or every entry in catalog {
-    not is_alternative(entry, picks, place, strictness)
-      or not loses_nothing(entry.icon, picks[place].icon)
+  is_distinct(thumbnails[place], thumbnails, place, strictness) or every entry in catalog {
+    not is_alternative(entry, thumbnails, place, strictness)
+      or not loses_nothing(entry.icon, thumbnails[place].icon)
   }
 }
 
-spec fn has_no_repeats(picks: [Thumbnail]) -> Bool {
-  every later in 0..picks.size {
-    every earlier in 0..later { picks[earlier].icon.name != picks[later].icon.name }
+spec fn has_no_repeats(thumbnails: [Thumbnail]) -> Bool {
+  every later in 0..thumbnails.size {
+    every earlier in 0..later { thumbnails[earlier].icon.name != thumbnails[later].icon.name }
   }
 }
 
 // What's true between swaps. An icon that was swapped in never clashes, so it's never swapped out.
 spec fn is_under_way(
   repaired: [Thumbnail],
-  picks: [Thumbnail],
+  thumbnails: [Thumbnail],
   is_original: [Bool],
   catalog: [Thumbnail],
   strictness: Strictness,
 ) -> Bool {
-  is_fair_repair(repaired, picks, catalog, strictness)
-    and (has_no_repeats(repaired) or not has_no_repeats(picks))
-    and is_original.size == picks.size
-    and every place, pick in repaired {
-      is_original[place] or is_distinct(pick, repaired, place, strictness)
+  is_fair_repair(repaired, thumbnails, catalog, strictness)
+    and (has_no_repeats(repaired) or not has_no_repeats(thumbnails))
+    and is_original.size == thumbnails.size
+    and every place, thumbnail in repaired {
+      is_original[place] or is_distinct(thumbnail, repaired, place, strictness)
     }
 }

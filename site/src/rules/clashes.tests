@@ -11,14 +11,14 @@ test "clashes are found however far apart they are, and the worst comes first" {
 test "each pair is listed once with its own percent, from the limit itself upward" {
   // All three share 256 of ink, and the middle one differs from its neighbors by a plain 64.
   plain = Thumbnail { ..thumbnails_named("lock")[0], glance: [128, 128, 0] }
-  picks = [plain, Thumbnail { ..plain, glance: [128, 128, 64] }, plain]
-  expect find_clashes(picks, :normal).map(clash => (clash.first, clash.second, clash.percent))
+  thumbnails = [plain, Thumbnail { ..plain, glance: [128, 128, 64] }, plain]
+  expect find_clashes(thumbnails, :normal).map(clash => (clash.first, clash.second, clash.percent))
     == [(0, 2, 100), (0, 1, 80), (1, 2, 80)]
-  expect find_clashes(picks, :lenient) == [Clash { first: 0, second: 2, percent: 100 }]
+  expect find_clashes(thumbnails, :lenient) == [Clash { first: 0, second: 2, percent: 100 }]
 }
 
 test "an icon's rival is a pick that looks like it, and never itself" {
-  picks = thumbnails_named("home lock")
-  expect rival_of(thumbnails_named("unlock")[0], picks, :normal) == "lock"
-  expect rival_of(picks[1], picks, :normal) is none
+  thumbnails = thumbnails_named("home lock")
+  expect rival_of(thumbnails_named("unlock")[0], thumbnails, :normal) == "lock"
+  expect rival_of(thumbnails[1], thumbnails, :normal) is none
 }

@@ -3,7 +3,7 @@ import ../catalog/icon { Icon }
 import ../drawing/geometry { path_data }
 import ./export_spec { element, has_plain_names, id_of, root_tag, spells_out }
 import ./label { Label }
-import ./tray { Drawn }
+import ./tray { ShownPick }
 
 pub table Format | label: Str | tag: Str {
   strip          | "Strip"    | "g"
@@ -16,33 +16,35 @@ const cell = 32
 const pen = `fill="none" stroke="currentColor" stroke-width="2" `
   + `stroke-linecap="round" stroke-linejoin="round"`
 
-pub fn svg_text(picks: [Drawn], format: Format) -> Text {
-  claim if has_plain_names(picks) { spells_out(result.bytes.parts('\n'), picks, format) }
+pub fn svg_text(shown_picks: [ShownPick], format: Format) -> Text {
+  claim if has_plain_names(shown_picks) {
+    spells_out(result.bytes.parts('\n'), shown_picks, format)
+  }
 
   // However an icon is written, whoever reads the file finds it under its pick's id and in its
   // place.
-  claim if has_plain_names(picks) {
-    every place, drawn in picks {
-      id_of(result.bytes.parts('\n')[place + 1]) == drawn.pick.label.id
+  claim if has_plain_names(shown_picks) {
+    every place, shown in shown_picks {
+      id_of(result.bytes.parts('\n')[place + 1]) == shown.pick.label.id
     }
   }
 
-  svg_lines(picks, format).join("\n")
+  svg_lines(shown_picks, format).join("\n")
 }
 
-fn svg_lines(picks: [Drawn], format: Format) -> List<Text> {
-  claim spells_out(result.map(line => line.bytes), picks, format)
-  claim if has_plain_names(picks) {
+fn svg_lines(shown_picks: [ShownPick], format: Format) -> List<Text> {
+  claim spells_out(result.map(line => line.bytes), shown_picks, format)
+  claim if has_plain_names(shown_picks) {
     every line in result { not line.bytes.has('\n') }
   }
 
-  claim if has_plain_names(picks) {
-    every place, drawn in picks { id_of(result[place + 1]) == drawn.pick.label.id }
+  claim if has_plain_names(shown_picks) {
+    every place, shown in shown_picks { id_of(result[place + 1]) == shown.pick.label.id }
   }
 
-  var lines: List<Text> = [opening(picks.size, format)]
-  for place, drawn in picks {
-    lines.push(entry(drawn.thumbnail.icon, drawn.pick.label, place, format))
+  var lines: List<Text> = [opening(shown_picks.size, format)]
+  for place, shown in shown_picks {
+    lines.push(entry(shown.thumbnail.icon, shown.pick.label, place, format))
   }
 
   lines.push("</svg>")

@@ -8,13 +8,13 @@ import ./likeness { Thumbnail, shrink }
 import ./pixels { rendered }
 import ./tray { Pick }
 
-fn labeled(thumbnail: Thumbnail, text: Str) -> Drawn {
-  Drawn { pick: Pick { token: text, name: thumbnail.icon.name, label: Label(text) }, thumbnail }
+fn labeled(thumbnail: Thumbnail, text: Str) -> ShownPick {
+  ShownPick { pick: Pick { token: text, name: thumbnail.icon.name, label: Label(text) }, thumbnail }
 }
 
-fn by_name(thumbnail: Thumbnail) -> Drawn { labeled(thumbnail, thumbnail.icon.name) }
+fn by_name(thumbnail: Thumbnail) -> ShownPick { labeled(thumbnail, thumbnail.icon.name) }
 
-fn picks_named(names: Str) -> List<Drawn> { thumbnails_named(names).map(by_name) }
+fn shown_picks_named(names: Str) -> List<ShownPick> { thumbnails_named(names).map(by_name) }
 
 // Reads one attribute of each `tag` back out of the text.
 fn attributes(svg: Str, tag: Str, name: Str) -> List<Text> {
@@ -30,10 +30,10 @@ fn attributes(svg: Str, tag: Str, name: Str) -> List<Text> {
 
 test "any picks read back by name and in order" (choices: List<u16>, format: Format) {
   icons = catalog.build()
-  picks =
+  thumbnails =
     choices.map(choice => Thumbnail { icon: icons[Int(choice) % icons.size], ink: [], glance: [] })
-  expect attributes(svg_text(picks.map(by_name), format), format.tag, "id")
-    == picks.map(pick => "icon-{pick.icon.name}")
+  expect attributes(svg_text(thumbnails.map(by_name), format), format.tag, "id")
+    == thumbnails.map(thumbnail => "icon-{thumbnail.icon.name}")
 }
 
 test "a label changes its icon's id, and nothing else" (format: Format) {
@@ -43,14 +43,14 @@ test "a label changes its icon's id, and nothing else" (format: Format) {
 }
 
 test "a strip sets each icon's own strokes side by side" {
-  svg = svg_text(picks_named("plus minus"), :strip)
+  svg = svg_text(shown_picks_named("plus minus"), :strip)
   expect attributes(svg, "svg", "width") == ["64"]
   expect attributes(svg, "g", "transform") == ["translate(4 4)", "translate(36 4)"]
   expect attributes(svg, "path", "d") == ["M5 12L19 12M12 5L12 19", "M5 12L19 12"]
 }
 
 test "only a solid icon with something cut out has a mask, which is its own" {
-  svg = svg_text(picks_named("card-solid star-solid lock-solid card"), :sprite)
+  svg = svg_text(shown_picks_named("card-solid star-solid lock-solid card"), :sprite)
   expect attributes(svg, "mask", "id") == ["cuts-card-solid", "cuts-lock-solid"]
   expect attributes(svg, "path", "mask") == ["url(#cuts-card-solid)", "url(#cuts-lock-solid)"]
   expect attributes(svg, "path", "fill").size == 3
@@ -59,7 +59,7 @@ test "only a solid icon with something cut out has a mask, which is its own" {
 
 test "an export has the pen and the grid that its icons were judged with" {
   format = each(Format.strip, :sprite)
-  svg = svg_text(picks_named("card-solid"), format)
+  svg = svg_text(shown_picks_named("card-solid"), format)
   expect attributes(svg, format.tag, "stroke-width")[0].to_float() == stroke_width
   expect attributes(svg, "rect", "fill") == ["white"]
   if format == :sprite { expect attributes(svg, "symbol", "viewbox") == ["0 0 24 24"] }
@@ -105,8 +105,8 @@ test "every icon's exported paths read back as the pixels that were judged" {
   set_time_limit(120s)
   var different = List<Text>()
   for icon in catalog.build() {
-    pick = shrink(icon, :large)
-    drawing = match attributes(svg_text([by_name(pick)], :strip), "path", "d")
+    thumbnail = shrink(icon, :large)
+    drawing = match attributes(svg_text([by_name(thumbnail)], :strip), "path", "d")
         .map(path => read_path(path)) {
       [strokes] => Drawing { strokes }
       [body, strokes] => Drawing { strokes, fill: body }
@@ -117,7 +117,7 @@ test "every icon's exported paths read back as the pixels that were judged" {
     // A path's numbers are rounded to a hundredth of a unit, and a whole unit is 255 of ink.
     var worst = 0
     for pixel, ink in rendered(drawing, :large) {
-      worst = max(worst, (Int(ink) - pick.ink[pixel]).abs())
+      worst = max(worst, (Int(ink) - thumbnail.ink[pixel]).abs())
     }
 
     if worst > 8 { different.push("{icon.name} by {worst}") }

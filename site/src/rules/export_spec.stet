@@ -3,22 +3,22 @@
 import ../catalog/icon { Icon }
 import ../drawing/geometry { path_data }
 import ./export { Format }
-import ./tray { Drawn }
+import ./tray { ShownPick }
 
 // An export doesn't escape names, and the catalog has none that would need it.
-pub spec fn has_plain_names(picks: [Drawn]) -> Bool {
-  every drawn in picks {
-    not drawn.thumbnail.icon.name.bytes.has('\n') and not drawn.thumbnail.icon.name.bytes.has('"')
+pub spec fn has_plain_names(shown_picks: [ShownPick]) -> Bool {
+  every shown in shown_picks {
+    not shown.thumbnail.icon.name.bytes.has('\n') and not shown.thumbnail.icon.name.bytes.has('"')
   }
 }
 
 // Between the opening and closing tags there's one line for each pick, in order, and no other.
-pub spec fn spells_out(lines: [[u8]], picks: [Drawn], format: Format) -> Bool {
-  lines.size == picks.size + 2
-    and lines[0] == root_tag(picks.size, format)
-    and lines[picks.size + 1] == "</svg>"
-    and every place, drawn in picks {
-      lines[place + 1] == element(drawn.thumbnail.icon, drawn.pick.label.id, place, format)
+pub spec fn spells_out(lines: [[u8]], shown_picks: [ShownPick], format: Format) -> Bool {
+  lines.size == shown_picks.size + 2
+    and lines[0] == root_tag(shown_picks.size, format)
+    and lines[shown_picks.size + 1] == "</svg>"
+    and every place, shown in shown_picks {
+      lines[place + 1] == element(shown.thumbnail.icon, shown.pick.label.id, place, format)
     }
 }
 

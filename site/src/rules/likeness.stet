@@ -80,6 +80,6 @@ pub proof fn clashes_are_mutual(first: Thumbnail, second: Thumbnail, strictness:
   claim do_clash(first, second, strictness) == do_clash(second, first, strictness)
 }
 
-pub proof fn a_twin_always_clashes(thumbnail: Thumbnail, strictness: Strictness) {
+pub proof fn an_icon_clashes_with_itself(thumbnail: Thumbnail, strictness: Strictness) {
   claim do_clash(thumbnail, thumbnail, strictness)
 }

@@ -16,8 +16,8 @@ pub data Pick {
   is_held: Bool = false,
 }
 
-// A pick whose icon has been found in the catalog.
-pub data Drawn { pick: Pick, thumbnail: Thumbnail }
+// A pick that the page can show, since its icon has been found in the catalog.
+pub data ShownPick { pick: Pick, thumbnail: Thumbnail }
 
 // What a switch of style did. `left` has the labels of the picks that are still in the other style.
 pub data Switched { changed: Int, left: List<Label> }
@@ -246,18 +246,18 @@ pub fn Tray.move(edit self, token: Text, next: Text?) {
 }
 
 // Looks up the picks' icons. A saved name that the catalog no longer has is left out.
-pub fn Tray.look_up(self, catalog: [Thumbnail]) -> List<Drawn> {
-  claim result.map(drawn => drawn.pick)
+pub fn Tray.look_up(self, catalog: [Thumbnail]) -> List<ShownPick> {
+  claim result.map(shown => shown.pick)
     == @picks.filter(pick => catalog.any(entry => entry.icon.name == pick.name))
-  claim every drawn in result {
-    drawn.thumbnail.icon.name == drawn.pick.name
-      and any entry in catalog { identical(drawn.thumbnail, entry) }
+  claim every shown in result {
+    shown.thumbnail.icon.name == shown.pick.name
+      and any entry in catalog { identical(shown.thumbnail, entry) }
   }
 
-  var found = List<Drawn>()
+  var found = List<ShownPick>()
   for pick in @picks {
     if catalog.find_where(entry => entry.icon.name == pick.name) is some(index) {
-      found.push(Drawn { pick, thumbnail: catalog[index] })
+      found.push(ShownPick { pick, thumbnail: catalog[index] })
     }
   }
 
@@ -274,8 +274,8 @@ pub fn Tray.untangle(edit self, catalog: [Thumbnail], strictness: Strictness) {
   }
 
   // Each of the others gives its place to what `untangled` chose for it.
-  spec before = (old @look_up(catalog)).map(drawn => drawn.thumbnail)
-  spec was_held = (old @look_up(catalog)).map(drawn => drawn.pick.is_held)
+  spec before = (old @look_up(catalog)).map(shown => shown.thumbnail)
+  spec was_held = (old @look_up(catalog)).map(shown => shown.pick.is_held)
   claim every index, chosen in untangled(catalog, before, was_held, strictness) {
     every place, pick in old @picks {
       if pick.name == before[index].icon.name { @picks[place].name == chosen.icon.name }
@@ -283,23 +283,23 @@ pub fn Tray.untangle(edit self, catalog: [Thumbnail], strictness: Strictness) {
   }
 
   found = @look_up(catalog)
-  icons = found.map(drawn => drawn.thumbnail)
-  repaired = untangled(catalog, icons, found.map(drawn => drawn.pick.is_held), strictness)
+  thumbnails = found.map(shown => shown.thumbnail)
+  repaired = untangled(catalog, thumbnails, found.map(shown => shown.pick.is_held), strictness)
 
   // The picks have no repeats, and so neither has their repair.
-  prove every later in 0..icons.size {
-    every earlier in 0..later { icons[earlier].icon.name != icons[later].icon.name }
+  prove every later in 0..thumbnails.size {
+    every earlier in 0..later { thumbnails[earlier].icon.name != thumbnails[later].icon.name }
   }
 
   // A name that stays can't be swapped in too, since it's not in the catalog.
   prove every chosen in repaired { catalog.any(entry => entry.icon.name == chosen.icon.name) }
   prove every pick in @picks {
-    icons.any(own => own.icon.name == pick.name)
+    thumbnails.any(own => own.icon.name == pick.name)
       == catalog.any(entry => entry.icon.name == pick.name)
   }
 
   @picks = @picks.map(pick => {
-    index = icons.find_where(own => own.icon.name == pick.name) else return pick
+    index = thumbnails.find_where(own => own.icon.name == pick.name) else return pick
     Pick { ..pick, name: repaired[index].icon.name }
   })
 }

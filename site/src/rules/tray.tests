@@ -29,8 +29,8 @@ test "a saved tray that repeats an icon isn't read" {
 }
 
 test "the picks are in the tray's order, without names that the catalog lacks" {
-  picks = Tray(["moon", "comet", "sun"]).look_up(thumbnails_named("sun star moon"))
-  expect picks.map(drawn => drawn.thumbnail.icon.name) == ["moon", "sun"]
+  shown_picks = Tray(["moon", "comet", "sun"]).look_up(thumbnails_named("sun star moon"))
+  expect shown_picks.map(shown => shown.thumbnail.icon.name) == ["moon", "sun"]
 }
 
 test "a new pick whose id is taken gains the lowest number that's free" {

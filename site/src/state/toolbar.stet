@@ -9,7 +9,7 @@ import ../rules/clashes { find_clashes, rival_of }
 import ../rules/label { Refusal }
 import ../rules/likeness { Strictness, Thumbnail, shrink }
 import ../rules/pixels { ToolbarSize }
-import ../rules/tray { Drawn, Pick, Switched, Tray }
+import ../rules/tray { Pick, ShownPick, Switched, Tray }
 import ./finder
 import ./last_change
 
@@ -38,13 +38,15 @@ live settings = storage.slot("settings", Settings {})
 pub live tray = @saved.value
 pub live size = @settings.value.size
 pub live strictness = @settings.value.strictness
-pub live thumbnails = finder.all_icons.map(icon => shrink(icon, @size))
-pub live picks = @saved.value.look_up(@thumbnails)
-pub live pictures = @picks.map(drawn => drawn.thumbnail)
-pub live warnings = find_clashes(@pictures, @strictness)
+
+// This has every icon, at the chosen size.
+pub live catalog = finder.all_icons.map(icon => shrink(icon, @size))
+pub live shown_picks = @saved.value.look_up(@catalog)
+pub live thumbnails = @shown_picks.map(shown => shown.thumbnail)
+pub live warnings = find_clashes(@thumbnails, @strictness)
 
 pub live outgoing =
-  @picks.first_where(drawn => drawn.pick.token == @replacing and not drawn.pick.is_held)
+  @shown_picks.first_where(shown => shown.pick.token == @replacing and not shown.pick.is_held)
 
 pub live can_undo = @history.can_undo()
 pub live can_redo = @history.can_redo()
@@ -52,16 +54,15 @@ pub live can_redo = @history.can_redo()
 // An open tab keeps its tray if the saved text goes bad, or if a change can't be saved over that.
 pub live is_sample_standing_in = @saved.is_unreadable and @saved.found is none
 
-live staying = @pictures.filter(picture => picture.icon.name != @outgoing?.pick.name)
+live staying = @thumbnails.filter(thumbnail => thumbnail.icon.name != @outgoing?.pick.name)
 
-live rivals =
-  Map.of(@thumbnails, entry => (entry.icon.name, rival_of(entry, @staying, @strictness)))
+live rivals = Map.of(@catalog, entry => (entry.icon.name, rival_of(entry, @staying, @strictness)))
 
-live labels_by_icon = Map.of(@picks, drawn => (drawn.pick.name, drawn.pick.label.text))
+live labels_by_icon = Map.of(@shown_picks, shown => (shown.pick.name, shown.pick.label.text))
 
 live clashing = Set.of(@warnings.flat_map(clash => [
-  @picks[clash.first].pick.token,
-  @picks[clash.second].pick.token,
+  @shown_picks[clash.first].pick.token,
+  @shown_picks[clash.second].pick.token,
 ]))
 
 // Returns the label of a pick that this icon looks like, apart from one that's being replaced.
@@ -72,12 +73,12 @@ pub fn is_clashing(token: Text) -> Bool { @clashing.has(token) }
 pub fn is_picked(name: Text) -> Bool { @saved.value.has_icon(name) }
 
 pub fn offers_for(token: Text) -> List<Thumbnail> {
-  place = @picks.find_where(drawn => drawn.pick.token == token) else return []
-  alternatives(@thumbnails, @pictures, place, @strictness)
+  place = @shown_picks.find_where(shown => shown.pick.token == token) else return []
+  alternatives(@catalog, @thumbnails, place, @strictness)
 }
 
 pub fn find_remedy() -> Remedy {
-  remedy(@thumbnails, @pictures, @picks.map(drawn => drawn.pick.is_held), @strictness)
+  remedy(@catalog, @thumbnails, @shown_picks.map(shown => shown.pick.is_held), @strictness)
 }
 
 pub fn refusal_of(token: Text, typed: Str) -> Refusal? {
@@ -132,15 +133,15 @@ pub fn finish_replacing(incoming: Text) -> Replacement {
 // many.
 pub fn untangle() -> Int {
   made = change(it => {
-    it.untangle(@thumbnails, @strictness)
-    swaps_between(@picks, it.look_up(@thumbnails))
+    it.untangle(@catalog, @strictness)
+    swaps_between(@shown_picks, it.look_up(@catalog))
   })
 
   if not made.is_empty() { @swaps = made }
   made.size
 }
 
-fn swaps_between(before: [Drawn], after: [Drawn]) -> List<Swap> {
+fn swaps_between(before: [ShownPick], after: [ShownPick]) -> List<Swap> {
   var made = List<Swap>()
   for place, now in after {
     was = before[place].thumbnail.icon
@@ -152,7 +153,7 @@ fn swaps_between(before: [Drawn], after: [Drawn]) -> List<Swap> {
   made
 }
 
-pub fn switch_style(style: Style) -> Switched { change(it => it.switch_style(@thumbnails, style)) }
+pub fn switch_style(style: Style) -> Switched { change(it => it.switch_style(@catalog, style)) }
 
 pub fn dismiss_swaps() { @swaps = [] }
 

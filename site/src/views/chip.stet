@@ -1,6 +1,6 @@
 import icons
 import widgets/menus
-import ../rules/tray { Drawn, Pick }
+import ../rules/tray { Pick, ShownPick }
 import ../state/toolbar
 import ./caption { Caption }
 import ./glyph { Glyph }
@@ -8,18 +8,18 @@ import ./rename_form { RenameForm }
 import ./replacing
 
 // One pick in the tray.
-pub view Chip(drawn: Drawn) {
+pub view Chip(shown: ShownPick) {
   var is_renaming = false
 
   fn stop_renaming() {
     @is_renaming = false
-    focus_pick(drawn.pick.token)
+    focus_pick(shown.pick.token)
   }
 
-  pick = drawn.pick
+  pick = shown.pick
 
   <div class="pick" class.clashing={toolbar.is_clashing(pick.token)}>
-    <Glyph icon={drawn.thumbnail.icon} size={18}/>
+    <Glyph icon={shown.thumbnail.icon} size={18}/>
     if @is_renaming {
       <RenameForm pick={pick} on.close={stop_renaming()}/>
     } else {

@@ -23,17 +23,19 @@ fn advice(format: Format, first_id: Text?, pixels: Int) -> Text {
 
 pub view ExportDialog(on.close) {
   var format = Format.strip
-  live text = svg_text(toolbar.picks, @format)
+  live text = svg_text(toolbar.shown_picks, @format)
   live file_name = "icons-{@format.name}.svg"
 
   <dialog.Dialog class="export" aria-label="Export the tray" on.close={on.close()}>
     <div class="content">
       <header>
-        <h2>"Export {toolbar.picks.size.with_noun("icon", "icons")}"</h2>
+        <h2>"Export {toolbar.shown_picks.size.with_noun("icon", "icons")}"</h2>
         <ToolButton label="Close" icon={icons.x} on.click={on.close()}/>
       </header>
       <div class="lineup">
-        for pick in toolbar.pictures key pick.icon.name { <Glyph icon={pick.icon} size={24}/> }
+        for thumbnail in toolbar.thumbnails key thumbnail.icon.name {
+          <Glyph icon={thumbnail.icon} size={24}/>
+        }
       </div>
       if not toolbar.warnings.is_empty() {
         <p class="caution">
@@ -51,7 +53,7 @@ pub view ExportDialog(on.close) {
       </tabs.Tabs>
       <tabs.Panel id="formats">
         <p class="advice">
-          {advice(@format, toolbar.picks.first()?.pick.label.id, toolbar.size.pixels)}
+          {advice(@format, toolbar.shown_picks.first()?.pick.label.id, toolbar.size.pixels)}
         </p>
         <code_view.Code text={@text} language="xml" title={@file_name}/>
       </tabs.Panel>

@@ -67,7 +67,7 @@ pub view FixAll() {
 
     advice = match toolbar.find_remedy() {
       :release_for_exact(place) =>
-        "Release {toolbar.picks[place].pick.label.text}, which has an exact alternative."
+        "Release {toolbar.shown_picks[place].pick.label.text}, which has an exact alternative."
       :choose_by_hand => "No alternative is exact, so choose one by hand."
       :release => "Only held picks have alternatives, so release one."
       :no_swap if ToolbarSize.all.any(size => size.pixels > toolbar.size.pixels) =>

@@ -29,8 +29,8 @@ pub view Preview() {
 
 view Bar(...div) {
   <div class="bar" ...>
-    for pick in toolbar.pictures key pick.icon.name {
-      <Glyph icon={pick.icon} size={toolbar.size.pixels}/>
+    for thumbnail in toolbar.thumbnails key thumbnail.icon.name {
+      <Glyph icon={thumbnail.icon} size={toolbar.size.pixels}/>
     }
   </div>
 }

@@ -1,6 +1,6 @@
 // Choosing another icon for a pick, from the gallery.
 import browser
-import ../rules/tray { Drawn }
+import ../rules/tray { ShownPick }
 import ../state/message
 import ../state/toolbar
 import ./chip { focus_pick }
@@ -36,7 +36,7 @@ fn is_escape_taken() -> Bool {
     is not none
 }
 
-pub fn finish(outgoing: Drawn, incoming: Text) {
+pub fn finish(outgoing: ShownPick, incoming: Text) {
   match toolbar.finish_replacing(incoming) {
     :replaced => focus_pick(outgoing.pick.token)
     :already_picked =>
@@ -48,7 +48,7 @@ pub fn finish(outgoing: Drawn, incoming: Text) {
   }
 }
 
-pub view Banner(outgoing: Drawn) {
+pub view Banner(outgoing: ShownPick) {
   <div class="replacing" on.mount={listen_for_escape()}>
     <Glyph icon={outgoing.thumbnail.icon} size={22}/>
     <p id="replacing" role="status">"Choose an icon for " <b>{outgoing.pick.label.text}</b></p>

@@ -10,7 +10,7 @@ import ./warnings { Warnings }
 pub view TrayPanel(on.export) {
   <aside id="tray" aria-label="Tray" tabindex="-1">
     <header>
-      <h2>"Tray · {toolbar.picks.size.with_noun("icon", "icons")}"</h2>
+      <h2>"Tray · {toolbar.shown_picks.size.with_noun("icon", "icons")}"</h2>
       <ToolButton
         label="Undo"
         icon={icons.undo_2}
@@ -26,10 +26,10 @@ pub view TrayPanel(on.export) {
       <ToolButton
         label="Empty the tray"
         icon={icons.trash_2}
-        disabled={toolbar.picks.is_empty()}
+        disabled={toolbar.shown_picks.is_empty()}
         on.click={toolbar.clear()}
       />
-      <button class="primary" disabled={toolbar.picks.is_empty()} on.click={on.export()}>
+      <button class="primary" disabled={toolbar.shown_picks.is_empty()} on.click={on.export()}>
         "Export SVG"
       </button>
     </header>
@@ -38,7 +38,7 @@ pub view TrayPanel(on.export) {
         "Your saved tray couldn't be read. This is the sample."
       </p>
     }
-    if toolbar.picks.is_empty() {
+    if toolbar.shown_picks.is_empty() {
       <div class="empty">
         <p>
           "Pick icons from the gallery. They'll shrink to toolbar size here, and any that look alike will be flagged."
@@ -57,13 +57,13 @@ pub view TrayPanel(on.export) {
 view Picks() {
   <Sortable
     class="picks"
-    items={toolbar.picks}
-    id={drawn => drawn.pick.token}
-    name={drawn => drawn.pick.label.text}
+    items={toolbar.shown_picks}
+    id={shown => shown.pick.token}
+    name={shown => shown.pick.label.text}
     label="Picked icons"
     flow={:across}
     on.move={toolbar.move(value.id, value.before)}
   >
-    view row(drawn) { <Chip drawn={drawn}/> }
+    view row(shown) { <Chip shown={shown}/> }
   </Sortable>
 }

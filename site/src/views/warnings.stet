@@ -11,7 +11,7 @@ import ./swap_list { SwapList }
 const cards_at_a_time = 6
 
 pub view Warnings() {
-  var shown = cards_at_a_time
+  var card_limit = cards_at_a_time
 
   <section aria-label="Look-alikes">
     <Verdict/>
@@ -23,12 +23,12 @@ pub view Warnings() {
         "A swap marked " <b>"≠"</b> " isn't exact: it loses a keyword, or changes the style."
       </p>
     }
-    for clash in toolbar.warnings[..min(@shown, toolbar.warnings.size)]
+    for clash in toolbar.warnings[..min(@card_limit, toolbar.warnings.size)]
         key (clash.first, clash.second) {
       <Card clash={clash}/>
     }
-    if toolbar.warnings.size > @shown {
-      <button on.click={@shown += cards_at_a_time}>"Show more pairs"</button>
+    if toolbar.warnings.size > @card_limit {
+      <button on.click={@card_limit += cards_at_a_time}>"Show more pairs"</button>
     }
   </section>
 }
@@ -73,23 +73,23 @@ view Card(clash: Clash) {
 }
 
 view Side(place: Int, other_place: Int) {
-  drawn = toolbar.picks.get(place) else return
-  other = toolbar.pictures.get(other_place) else return
+  shown = toolbar.shown_picks.get(place) else return
+  other = toolbar.thumbnails.get(other_place) else return
 
   <div class="half" tabindex="-1">
-    <PixelLoupe thumbnail={drawn.thumbnail} other={other} side={toolbar.size.pixels}/>
-    <h3><Caption pick={drawn.pick}/></h3>
-    if drawn.pick.is_held {
+    <PixelLoupe thumbnail={shown.thumbnail} other={other} side={toolbar.size.pixels}/>
+    <h3><Caption pick={shown.pick}/></h3>
+    if shown.pick.is_held {
       <p class="held"><icons.Icon name={icons.pin}/>"Held, so its icon stays"</p>
       <button
         class="small"
-        aria-label="Release {drawn.pick.label.text}"
-        on.click={toolbar.set_held(drawn.pick.token, false)}
+        aria-label="Release {shown.pick.label.text}"
+        on.click={toolbar.set_held(shown.pick.token, false)}
       >
         "Release"
       </button>
     } else {
-      <Offers token={drawn.pick.token} original={drawn.thumbnail.icon}/>
+      <Offers token={shown.pick.token} original={shown.thumbnail.icon}/>
     }
   </div>
 }
