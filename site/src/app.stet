@@ -3,8 +3,10 @@ import widgets/shortcuts { Command }
 import widgets/toasts
 import widgets/tooltips
 import ./state/finder
+import ./state/history
 import ./state/last_change
 import ./state/message
+import ./state/saved
 import ./state/toolbar
 import ./views/export_dialog { ExportDialog }
 import ./views/facets { Facets }
@@ -13,7 +15,7 @@ import ./views/sketch_pad { SketchPad }
 import ./views/tray_panel { TrayPanel }
 
 // Nothing is saved by a tab that hasn't first read what the others saved.
-claim before Storage.set(_, _, _) { toolbar.catch_up called }
+claim before Storage.set(_, _, _) { saved.catch_up called }
 
 // A plain toast can't be taken away, so it could outlast the tray that it speaks of.
 claim never uses toasts.show
@@ -44,8 +46,8 @@ view Page() {
       :export => @is_exporting = not toolbar.shown_picks.is_empty()
       :undo if last_change.part == :sketch => finder.undo_sketch()
       :redo if last_change.part == :sketch => finder.redo_sketch()
-      :undo => toolbar.step(:back)
-      :redo => toolbar.step(:forward)
+      :undo => history.step(:back)
+      :redo => history.step(:forward)
     }
   }
 

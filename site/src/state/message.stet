@@ -3,11 +3,11 @@ import widgets/toasts
 import ../rules/likeness { Strictness }
 import ../rules/pixels { ToolbarSize }
 import ../rules/tray { Tray }
-import ./toolbar
+import ./saved
 
 data Standing { tray: Tray, size: ToolbarSize, strictness: Strictness }
 
-live standing = Standing { tray: toolbar.tray, size: toolbar.size, strictness: toolbar.strictness }
+live standing = Standing { tray: saved.tray, size: saved.size, strictness: saved.strictness }
 
 // This is how things stood when the message was shown.
 var subject: Standing? = none

@@ -4,6 +4,7 @@ import extra/code_view
 import widgets/dialog
 import widgets/tabs
 import ../rules/export { Format, svg_text }
+import ../state/saved
 import ../state/toolbar
 import ./glyph { Glyph }
 import ./tool_button { ToolButton }
@@ -39,7 +40,7 @@ pub view ExportDialog(on.close) {
       </div>
       if not toolbar.warnings.is_empty() {
         <p class="caution">
-          "{toolbar.warnings.size.with_noun("pair still looks", "pairs still look")} alike at {toolbar.size.pixels} px."
+          "{toolbar.warnings.size.with_noun("pair still looks", "pairs still look")} alike at {saved.size.pixels} px."
         </p>
       }
       <tabs.Tabs
@@ -53,7 +54,7 @@ pub view ExportDialog(on.close) {
       </tabs.Tabs>
       <tabs.Panel id="formats">
         <p class="advice">
-          {advice(@format, toolbar.shown_picks.first()?.pick.label.id, toolbar.size.pixels)}
+          {advice(@format, toolbar.shown_picks.first()?.pick.label.id, saved.size.pixels)}
         </p>
         <code_view.Code text={@text} language="xml" title={@file_name}/>
       </tabs.Panel>

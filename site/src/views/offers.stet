@@ -3,6 +3,7 @@ import ../catalog/icon { Icon }
 import ../rules/alternatives { is_exact, lost_keywords, shared_keywords }
 import ../rules/pixels { ToolbarSize }
 import ../state/message
+import ../state/saved
 import ../state/toolbar
 import ./glyph { Glyph }
 
@@ -70,7 +71,7 @@ pub view FixAll() {
         "Release {toolbar.shown_picks[place].pick.label.text}, which has an exact alternative."
       :choose_by_hand => "No alternative is exact, so choose one by hand."
       :release => "Only held picks have alternatives, so release one."
-      :no_swap if ToolbarSize.all.any(size => size.pixels > toolbar.size.pixels) =>
+      :no_swap if ToolbarSize.all.any(size => size.pixels > saved.size.pixels) =>
         "No swap would help. Try a larger size, or fewer icons."
       :no_swap => "No swap would help. Try fewer icons."
     }

@@ -1,4 +1,5 @@
 import ../rules/pixels { ToolbarSize }
+import ../state/saved
 import ../state/toolbar
 import ./glyph { Glyph }
 
@@ -10,7 +11,7 @@ pub view Preview() {
     class="bars"
     class.squinting={@is_squinting}
     role="img"
-    aria-label="The picks at {toolbar.size.pixels} pixels"
+    aria-label="The picks at {saved.size.pixels} pixels"
   >
     <Bar class="on-light"/>
     <Bar class="on-dark"/>
@@ -18,7 +19,7 @@ pub view Preview() {
   <div class="controls">
     <div class="segmented" role="group" aria-label="Toolbar size">
       for size in ToolbarSize.all {
-        <button class="small" aria-pressed={size == toolbar.size} on.click={toolbar.set_size(size)}>
+        <button class="small" aria-pressed={size == saved.size} on.click={saved.set_size(size)}>
           "{size.pixels} px"
         </button>
       }
@@ -30,7 +31,7 @@ pub view Preview() {
 view Bar(...div) {
   <div class="bar" ...>
     for thumbnail in toolbar.thumbnails key thumbnail.icon.name {
-      <Glyph icon={thumbnail.icon} size={toolbar.size.pixels}/>
+      <Glyph icon={thumbnail.icon} size={saved.size.pixels}/>
     }
   </div>
 }

@@ -1,5 +1,7 @@
 import icons
 import extra/sortable { Sortable }
+import ../state/history
+import ../state/saved
 import ../state/toolbar
 import ./chip { Chip }
 import ./preview { Preview }
@@ -14,14 +16,14 @@ pub view TrayPanel(on.export) {
       <ToolButton
         label="Undo"
         icon={icons.undo_2}
-        disabled={not toolbar.can_undo}
-        on.click={toolbar.step(:back)}
+        disabled={not history.can_undo}
+        on.click={history.step(:back)}
       />
       <ToolButton
         label="Redo"
         icon={icons.redo_2}
-        disabled={not toolbar.can_redo}
-        on.click={toolbar.step(:forward)}
+        disabled={not history.can_redo}
+        on.click={history.step(:forward)}
       />
       <ToolButton
         label="Empty the tray"
@@ -33,7 +35,7 @@ pub view TrayPanel(on.export) {
         "Export SVG"
       </button>
     </header>
-    if toolbar.is_sample_standing_in {
+    if saved.is_sample_standing_in {
       <p class="alert warning" role="alert">
         "Your saved tray couldn't be read. This is the sample."
       </p>

@@ -1,6 +1,7 @@
 import icons
 import ../rules/clashes { Clash }
 import ../rules/likeness { Strictness }
+import ../state/saved
 import ../state/toolbar
 import ./caption { Caption }
 import ./offers { FixAll, Offers }
@@ -48,12 +49,12 @@ view Verdict() {
         } else {
           "{@count.with_noun("pair looks", "pairs look")} alike"
         }
-        " at {toolbar.size.pixels} px"
+        " at {saved.size.pixels} px"
       </p>
       <select
         aria-label="Strictness"
-        value={toolbar.strictness}
-        on.change={toolbar.set_strictness(value)}
+        value={saved.strictness}
+        on.change={saved.set_strictness(value)}
       >
         for level in Strictness.all {
           <option value={level.name}>"{level.label}: from {level.limit}% alike"</option>
@@ -77,7 +78,7 @@ view Side(place: Int, other_place: Int) {
   other = toolbar.thumbnails.get(other_place) else return
 
   <div class="half" tabindex="-1">
-    <PixelLoupe thumbnail={shown.thumbnail} other={other} side={toolbar.size.pixels}/>
+    <PixelLoupe thumbnail={shown.thumbnail} other={other} side={saved.size.pixels}/>
     <h3><Caption pick={shown.pick}/></h3>
     if shown.pick.is_held {
       <p class="held"><icons.Icon name={icons.pin}/>"Held, so its icon stays"</p>
