@@ -2,6 +2,7 @@ import icons
 import widgets/shortcuts { Command }
 import widgets/toasts
 import widgets/tooltips
+import ./state/comparison
 import ./state/finder
 import ./state/history
 import ./state/last_change
@@ -82,7 +83,7 @@ view WayToTray() {
     <icons.Icon name={icons.arrow_down}/>
     <span>
       "Tray: {toolbar.shown_picks.size.with_noun("icon", "icons")}, "
-      "{toolbar.warnings.size.with_noun("pair", "pairs")} alike"
+      "{comparison.clashes.size.with_noun("pair", "pairs")} alike"
     </span>
   </button>
 }

@@ -75,7 +75,7 @@ spec fn differing_ink(first: [u8], second: [u8], count: Int) -> Int {
   differing_ink(first, second, count - 1) + gap * gap
 }
 
-// So putting the tray in another order can't raise a warning or hide one.
+// So putting the tray in another order can't make a clash or hide one.
 pub proof fn clashes_are_mutual(first: Thumbnail, second: Thumbnail, strictness: Strictness) {
   claim do_clash(first, second, strictness) == do_clash(second, first, strictness)
 }

@@ -1,9 +1,10 @@
 // Every change to the tray goes through here, so that it's saved and can be undone.
 import extra/undo
 import ../rules/tray { Tray }
+import ./fix_all
 import ./last_change
+import ./replacement
 import ./saved
-import ./toolbar
 
 var versions = undo.History<Tray>.new()
 
@@ -41,11 +42,16 @@ pub fn step(direction: Direction) {
 fn save(changed: Tray) {
   saved.set_tray(changed)
   last_change.note(:tray)
-  toolbar.after_change()
+  after_change()
 }
 
 internal fn after_outside_change() {
   // If the history outlived another tab's change, Undo would erase that change.
   @versions.clear()
-  toolbar.after_change()
+  after_change()
+}
+
+fn after_change() {
+  fix_all.dismiss_swaps()
+  replacement.stop_if_held_or_gone()
 }

@@ -1,6 +1,7 @@
 import icons
 import widgets/menus
 import ../rules/tray { Pick, ShownPick }
+import ../state/comparison
 import ../state/toolbar
 import ./caption { Caption }
 import ./glyph { Glyph }
@@ -18,7 +19,7 @@ pub view Chip(shown: ShownPick) {
 
   pick = shown.pick
 
-  <div class="pick" class.clashing={toolbar.is_clashing(pick.token)}>
+  <div class="pick" class.clashing={comparison.is_clashing(pick.token)}>
     <Glyph icon={shown.thumbnail.icon} size={18}/>
     if @is_renaming {
       <RenameForm pick={pick} on.close={stop_renaming()}/>

@@ -4,6 +4,7 @@ import extra/code_view
 import widgets/dialog
 import widgets/tabs
 import ../rules/export { Format, svg_text }
+import ../state/comparison
 import ../state/saved
 import ../state/toolbar
 import ./glyph { Glyph }
@@ -38,9 +39,9 @@ pub view ExportDialog(on.close) {
           <Glyph icon={thumbnail.icon} size={24}/>
         }
       </div>
-      if not toolbar.warnings.is_empty() {
+      if not comparison.clashes.is_empty() {
         <p class="caution">
-          "{toolbar.warnings.size.with_noun("pair still looks", "pairs still look")} alike at {saved.size.pixels} px."
+          "{comparison.clashes.size.with_noun("pair still looks", "pairs still look")} alike at {saved.size.pixels} px."
         </p>
       }
       <tabs.Tabs

@@ -3,8 +3,10 @@ import widgets/combobox
 import ../catalog/icon { Icon }
 import ../rules/search
 import ../rules/tray { Tray }
+import ../state/comparison
 import ../state/finder
 import ../state/message
+import ../state/replacement
 import ../state/toolbar
 import ./glyph { Glyph }
 import ./replacing
@@ -21,13 +23,13 @@ pub view Gallery() {
   <section id="gallery" class="gallery" aria-label="Icons">
     <header>
       // It goes above the search, whose suggestions would cover it.
-      if toolbar.outgoing is some(outgoing) { <replacing.Banner outgoing={outgoing}/> }
+      if replacement.outgoing is some(outgoing) { <replacing.Banner outgoing={outgoing}/> }
       <SearchField/>
       <p class="found" role="status">
         {finder.results.size.with_noun("icon", "icons")}
         if finder.is_ranked_by_shape { ", closest to your sketch first" }
       </p>
-      if toolbar.outgoing is none {
+      if replacement.outgoing is none {
         <p class="legend">
           "Click an icon to add it to your tray. "
           <icons.Icon name={icons.equal_approximately}/>
@@ -58,7 +60,7 @@ view SearchField() {
       id="search"
       class="field"
       aria-label="Search"
-      aria-describedby={if toolbar.outgoing is none { none } else { "replacing" }}
+      aria-describedby={if replacement.outgoing is none { none } else { "replacing" }}
       placeholder="Search by meaning: delete, new file, upload…"
       no_options=""
       popup_class="completions"
@@ -79,7 +81,7 @@ fn click_tile(name: Text, click_count: Int) {
   // A double click counts once. Quick taps on two tiles can be numbered as one, and both count.
   if click_count > 1 and @last_clicked == name { return }
   @last_clicked = name
-  if toolbar.outgoing is some(outgoing) {
+  if replacement.outgoing is some(outgoing) {
     replacing.finish(outgoing, name)
   } else if toolbar.is_picked(name) {
     kept = toolbar.unpick(name) else return
@@ -92,7 +94,7 @@ fn click_tile(name: Text, click_count: Int) {
 
 view Tile(icon: Icon) {
   live is_picked = toolbar.is_picked(icon.name)
-  live rival = toolbar.rival(icon.name)
+  live rival = comparison.rival(icon.name)
 
   <button
     class="plain tile"

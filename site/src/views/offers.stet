@@ -2,6 +2,8 @@ import icons
 import ../catalog/icon { Icon }
 import ../rules/alternatives { is_exact, lost_keywords, shared_keywords }
 import ../rules/pixels { ToolbarSize }
+import ../state/comparison
+import ../state/fix_all
 import ../state/message
 import ../state/saved
 import ../state/toolbar
@@ -11,7 +13,7 @@ const offers_shown = 4
 
 // The best few alternatives for one pick, each of which swaps in at a click.
 pub view Offers(token: Text, original: Icon) {
-  live offers = toolbar.offers_for(token)
+  live offers = comparison.offers_for(token)
 
   if @offers.is_empty() {
     <p class="none">"Nothing with this meaning stands apart from the tray."</p>
@@ -35,7 +37,7 @@ view Offer(token: Text, original: Icon, icon: Icon) {
     aria-label="Swap {original.name} for {icon.name}"
     aria-description={@caveat}
     data-tip={if @caveat is some(caveat) { "{@summary} · {caveat}" } else { @summary }}
-    on.click={toolbar.swap(token, icon.name)}
+    on.click={comparison.take_offer(token, icon.name)}
   >
     <Glyph icon={icon} size={22}/>
     <span class="sr-only">{icon.name}</span>
@@ -57,16 +59,16 @@ fn caveat_for(offer: Icon, original: Icon) -> Text? {
 }
 
 pub view FixAll() {
-  fn fix_all() {
-    swapped = toolbar.untangle()
-    left = toolbar.warnings.size
+  fn press() {
+    swapped = fix_all.run()
+    left = comparison.clashes.size
     done = "Swapped {swapped.with_noun("icon", "icons")}."
     if left == 0 {
       message.show(done, kind: :success)
       return
     }
 
-    advice = match toolbar.find_remedy() {
+    advice = match fix_all.find_remedy() {
       :release_for_exact(place) =>
         "Release {toolbar.shown_picks[place].pick.label.text}, which has an exact alternative."
       :choose_by_hand => "No alternative is exact, so choose one by hand."
@@ -80,7 +82,7 @@ pub view FixAll() {
     message.show(if swapped == 0 { rest } else { "{done} {rest}" }, kind: :warning)
   }
 
-  <button class="small fix" on.click={fix_all()}>
+  <button class="small fix" on.click={press()}>
     <icons.Icon name={icons.wand_sparkles}/>"Fix all"
   </button>
 }

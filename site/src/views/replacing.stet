@@ -2,13 +2,13 @@
 import browser
 import ../rules/tray { ShownPick }
 import ../state/message
-import ../state/toolbar
+import ../state/replacement
 import ./chip { focus_pick }
 import ./glyph { Glyph }
 
 pub fn start(token: Text) {
-  toolbar.start_replacing(token)
-  if toolbar.outgoing is none { return }
+  replacement.start(token)
+  if replacement.outgoing is none { return }
 
   // On a phone, the gallery is a screen away from the tray.
   Window.focus("search")
@@ -16,8 +16,8 @@ pub fn start(token: Text) {
 }
 
 fn cancel() {
-  focus_pick(toolbar.outgoing?.pick.token else return)
-  toolbar.stop_replacing()
+  focus_pick(replacement.outgoing?.pick.token else return)
+  replacement.stop()
 }
 
 // A plain handler would miss Escape whenever a tile's tooltip shows, since that takes the key
@@ -37,7 +37,7 @@ fn is_escape_taken() -> Bool {
 }
 
 pub fn finish(outgoing: ShownPick, incoming: Text) {
-  match toolbar.finish_replacing(incoming) {
+  match replacement.finish(incoming) {
     :replaced => focus_pick(outgoing.pick.token)
     :already_picked =>
       message.show("{incoming} is already in the tray. Choose another icon.", kind: :warning)

@@ -1,19 +1,19 @@
 import icons
 import ../catalog/icon { Icon }
-import ../state/toolbar
+import ../state/fix_all
 import ./glyph { Glyph }
 import ./tool_button { ToolButton }
 
 pub view SwapList() {
-  if toolbar.swaps.is_empty() { return }
+  if fix_all.swaps.is_empty() { return }
 
   <section class="swaps" aria-label="What Fix all changed">
     <header>
       <h3>"What Fix all changed"</h3>
-      <ToolButton label="Dismiss the list" icon={icons.x} on.click={toolbar.dismiss_swaps()}/>
+      <ToolButton label="Dismiss the list" icon={icons.x} on.click={fix_all.dismiss_swaps()}/>
     </header>
     <ol>
-      for swap in toolbar.swaps key swap.label {
+      for swap in fix_all.swaps key swap.label {
         <li>
           <b>{swap.label}</b>
           <NamedIcon icon={swap.before}/>

@@ -4,10 +4,10 @@ import ../state/history
 import ../state/saved
 import ../state/toolbar
 import ./chip { Chip }
+import ./clash_list { ClashList }
 import ./preview { Preview }
 import ./style_switch { StyleSwitch }
 import ./tool_button { ToolButton }
-import ./warnings { Warnings }
 
 pub view TrayPanel(on.export) {
   <aside id="tray" aria-label="Tray" tabindex="-1">
@@ -51,7 +51,7 @@ pub view TrayPanel(on.export) {
       <Preview/>
       <StyleSwitch/>
       <Picks/>
-      <Warnings/>
+      <ClashList/>
     }
   </aside>
 }

@@ -1,6 +1,7 @@
 import icons
 import ../rules/clashes { Clash }
 import ../rules/likeness { Strictness }
+import ../state/comparison
 import ../state/saved
 import ../state/toolbar
 import ./caption { Caption }
@@ -11,31 +12,31 @@ import ./swap_list { SwapList }
 // A large tray can have thousands of clashes, so their cards are drawn a few at a time.
 const cards_at_a_time = 6
 
-pub view Warnings() {
+pub view ClashList() {
   var card_limit = cards_at_a_time
 
   <section aria-label="Look-alikes">
     <Verdict/>
     <SwapList/>
-    if not toolbar.warnings.is_empty() {
+    if not comparison.clashes.is_empty() {
       <p class="note">
         "Gray pixels are in both icons. " <b>"Orange"</b> " ones are all that tell them apart."
         <br/>
         "A swap marked " <b>"≠"</b> " isn't exact: it loses a keyword, or changes the style."
       </p>
     }
-    for clash in toolbar.warnings[..min(@card_limit, toolbar.warnings.size)]
+    for clash in comparison.clashes[..min(@card_limit, comparison.clashes.size)]
         key (clash.first, clash.second) {
       <Card clash={clash}/>
     }
-    if toolbar.warnings.size > @card_limit {
+    if comparison.clashes.size > @card_limit {
       <button on.click={@card_limit += cards_at_a_time}>"Show more pairs"</button>
     }
   </section>
 }
 
 view Verdict() {
-  live count = toolbar.warnings.size
+  live count = comparison.clashes.size
 
   <div class="verdict" class.is-clear={@count == 0}>
     <icons.Icon

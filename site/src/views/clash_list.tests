@@ -12,7 +12,7 @@ test "the sample toolbar's pairs are flagged, with the most alike first" {
   expect tab.texts(css(".pick:not(.clashing)")) == ["folder", "magnifier"]
 }
 
-test "the warning follows the toolbar's size and the strictness" {
+test "the verdict follows the toolbar's size and the strictness" {
   tab = open_with("circle-plus circle-x")
   expect verdict(tab) == "1 pair looks alike at 16 px"
   tab.click("24 px")
