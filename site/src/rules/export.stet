@@ -3,7 +3,7 @@ import ../catalog/icon { Icon }
 import ../drawing/geometry { path_data }
 import ./export_spec { element, has_plain_names, id_of, root_tag, spells_out }
 import ./label { Label }
-import ./tray { ShownPick }
+import ./pick { ShownPick }
 
 pub table Format | label: Str | tag: Str {
   strip          | "Strip"    | "g"

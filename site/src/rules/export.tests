@@ -6,7 +6,7 @@ import ../drawing/geometry { Figure, Point, Segment }
 import ./helpers { thumbnails_named }
 import ./likeness { Thumbnail, shrink }
 import ./pixels { rendered }
-import ./tray { Pick }
+import ./pick { Pick }
 
 fn labeled(thumbnail: Thumbnail, text: Str) -> ShownPick {
   ShownPick { pick: Pick { token: text, name: thumbnail.icon.name, label: Label(text) }, thumbnail }

@@ -3,7 +3,7 @@
 import ../catalog/icon { Icon }
 import ../drawing/geometry { path_data }
 import ./export { Format }
-import ./tray { ShownPick }
+import ./pick { ShownPick }
 
 // An export doesn't escape names, and the catalog has none that would need it.
 pub spec fn has_plain_names(shown_picks: [ShownPick]) -> Bool {

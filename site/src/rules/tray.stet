@@ -5,19 +5,8 @@ import ../catalog/icon { Style }
 import ./alternatives { untangled }
 import ./label { Label, Refusal, id_for, max_characters }
 import ./likeness { Strictness, Thumbnail }
+import ./pick { Pick, ShownPick }
 import ./twins { icon_named, twin_of }
-
-pub data Pick {
-  // This says which pick it is, in every tab, whatever becomes of its icon and its label.
-  token: Text,
-  // This is its icon's name.
-  name: Text,
-  label: Label,
-  is_held: Bool = false,
-}
-
-// A pick that the page can show, since its icon has been found in the catalog.
-pub data ShownPick { pick: Pick, thumbnail: Thumbnail }
 
 // What a switch of style did. `left` has the labels of the picks that are still in the other style.
 pub data Switched { changed: Int, left: List<Label> }
@@ -195,13 +184,12 @@ pub fn Tray.remove(edit self, token: Text) {
   @picks.retain(pick => pick.token != token)
 }
 
-// Removes whichever pick has this icon, unless picking the icon again wouldn't bring back its hold
-// or its label.
+// Removes whichever pick has this icon, unless it has a reason to stay.
 pub fn Tray.unpick(edit self, name: Text) {
   claim @picks
     == (old @picks).filter(pick => pick.name != name or pick.is_held or pick.label.text != name)
 
-  @picks.retain(pick => pick.name != name or pick.is_held or pick.label.text != name)
+  @picks.retain(pick => pick.name != name or pick.reason_to_stay() is not none)
 }
 
 // Gives a pick the icon `incoming`, unless the pick is held or the icon is in the tray already.

@@ -1,7 +1,7 @@
 // Runs Fix all, and keeps the list of its swaps.
 import ../catalog/icon { Icon }
 import ../rules/alternatives { Remedy, remedy }
-import ../rules/tray { ShownPick }
+import ../rules/pick { ShownPick }
 import ./history
 import ./saved
 import ./toolbar

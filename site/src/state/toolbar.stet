@@ -3,7 +3,8 @@ import page
 import ../catalog/icon { Style }
 import ../rules/label { Refusal }
 import ../rules/likeness { shrink }
-import ../rules/tray { Pick, Switched, Tray }
+import ../rules/pick { Pick }
+import ../rules/tray { Switched, Tray }
 import ./finder
 import ./history
 import ./saved

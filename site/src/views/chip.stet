@@ -1,6 +1,6 @@
 import icons
 import widgets/menus
-import ../rules/tray { Pick, ShownPick }
+import ../rules/pick { Pick, ShownPick }
 import ../state/comparison
 import ../state/toolbar
 import ./caption { Caption }

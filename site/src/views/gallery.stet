@@ -85,7 +85,12 @@ fn click_tile(name: Text, click_count: Int) {
     replacing.finish(outgoing, name)
   } else if toolbar.is_picked(name) {
     kept = toolbar.unpick(name) else return
-    reason = if kept.is_held { "is held" } else { "has a label of its own" }
+    reason = match kept.reason_to_stay() {
+      some(:hold) => "is held"
+      some(:own_label) => "has a label of its own"
+      none => panic("a pick with no reason to stay is removed")
+    }
+
     message.show("“{kept.label.text}” {reason}, so you can only remove it in the tray.")
   } else {
     toolbar.add(name)

@@ -1,7 +1,7 @@
 import browser
 import icons
 import ../rules/label { Refusal, id_for, max_characters }
-import ../rules/tray { Pick }
+import ../rules/pick { Pick }
 import ../state/toolbar
 import ./tool_button { ToolButton }
 

@@ -1,6 +1,6 @@
 // Choosing another icon for a pick, from the gallery.
 import browser
-import ../rules/tray { ShownPick }
+import ../rules/pick { ShownPick }
 import ../state/message
 import ../state/replacement
 import ./chip { focus_pick }
