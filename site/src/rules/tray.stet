@@ -8,6 +8,8 @@ import ./likeness { Strictness, Thumbnail }
 import ./pick { Pick, ShownPick }
 import ./twins { icon_named, twin_of }
 
+part saved_tray
+
 // What a switch of style did. `left` has the labels of the picks that are still in the other style.
 pub data Switched { changed: Int, left: List<Label> }
 
@@ -53,49 +55,6 @@ pub type Tray { pub readonly picks: List<Pick> }
       }
     }
   }
-
-// A page from before there were labels saves only `names`, and can still read those.
-data Saved { names: List<Text>, details: List<Details>? = none }
-data Details { token: Text, label: Text, is_held: Bool = false }
-
-pub Tray is Json
-
-pub Tray is StandIn {
-  fn stand_in(self) -> Saved {
-    Saved {
-      names: @names(),
-      details: @picks.map(pick => Details {
-        token: pick.token,
-        label: pick.label.text,
-        is_held: pick.is_held,
-      }),
-    }
-  }
-
-  fn from_stand_in(take saved: Saved) -> Tray? {
-    names = saved.names.filter(name => saved.details is not none or is_plain(name))
-    details = saved.details else names.map(name => Details { token: name, label: name })
-    if details.size != names.size { return none }
-    var picks = List<Pick>()
-    for place, name in names {
-      detail = details[place]
-      label = Label(detail.label) catch _ { return none }
-      is_repeat = picks.any(
-        pick => pick.name == name or pick.label.id == label.id or pick.token == detail.token
-      )
-      if is_repeat or label.text != detail.label { return none }
-      picks.push(Pick { token: detail.token, name, label, is_held: detail.is_held })
-    }
-
-    Tray { picks }
-  }
-}
-
-// Every icon's name is plain. An old tray could hold others, unseen, and they mustn't stop it from
-// opening.
-fn is_plain(name: Text) -> Bool {
-  name.size <= max_characters and id_for(name) == "icon-{name}"
-}
 
 // The names serve as tokens, so that every tab's sample has the same picks.
 pub fn Tray.new(names: [Text] = []) -> Tray {

@@ -23,11 +23,6 @@ test "an icon moves forward, backward and to the end" {
   expect tray.names() == ["moon", "sun", "star"]
 }
 
-test "a saved tray that repeats an icon isn't read" {
-  expect json.try_decode<Tray>(`{"names":["sun","moon"]}`) == Tray(["sun", "moon"])
-  expect json.try_decode<Tray>(`{"names":["sun","sun"]}`) is none
-}
-
 test "the picks are in the tray's order, without names that the catalog lacks" {
   shown_picks = Tray(["moon", "comet", "sun"]).look_up(thumbnails_named("sun star moon"))
   expect shown_picks.map(shown => shown.thumbnail.icon.name) == ["moon", "sun"]
@@ -51,6 +46,27 @@ test "every icon's name is a label, with room for a number" {
     expect Label(icon.name).id == "icon-{icon.name}"
     expect Label("{icon.name}-999999999").id == "icon-{icon.name}-999999999"
   }
+}
+
+test "a tray is saved as its names, with each pick's details beside them" {
+  var tray = Tray(["sun"])
+  tray.add("second", "moon")
+  tray.rename("second", "Night")
+  tray.set_held("second", true)
+  expect json.encode(tray)
+    == `{"names":["sun","moon"],"details":[{"token":"sun","label":"sun","is_held":false},`
+      + `{"token":"second","label":"Night","is_held":true}]}`
+}
+
+test "a saved tray that repeats an icon isn't read" {
+  expect json.try_decode<Tray>(`{"names":["sun","moon"]}`) == Tray(["sun", "moon"])
+  expect json.try_decode<Tray>(`{"names":["sun","sun"]}`) is none
+}
+
+test "only the old form drops a name that isn't plain" {
+  expect json.try_decode<Tray>(`{"names":["Sun"]}`)?.names() == []
+  expect json.try_decode<Tray>(`{"names":["Sun"],"details":[{"token":"a","label":"Day"}]}`)?.names()
+    == ["Sun"]
 }
 
 fn read_with_labels(texts: [Str]) -> Tray? {
