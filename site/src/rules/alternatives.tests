@@ -6,11 +6,6 @@ fn offered(choices: Str, tray: Str) -> Text {
   names_of(alternatives(thumbnails_named(choices), thumbnails_named(tray), 0, :normal))
 }
 
-fn repaired(choices: Str, tray: Str, held: Str = "") -> Text {
-  is_held = tray.words().list().map(name => held.words().any(other => other == name))
-  names_of(untangled(thumbnails_named(choices), thumbnails_named(tray), is_held, :normal))
-}
-
 test "an alternative says the same thing about the same subject" {
   expect offered("file-x-badge folder-plus file-solid plus file-plus-badge", "file-plus file-minus")
     == "file-plus-badge plus"
@@ -63,56 +58,6 @@ test "an exact alternative has every keyword, of either kind, and the same style
   )
   icons = icons_named(pair)
   expect is_exact(icons[0], icons[1]) == expected
-}
-
-test "a swap would help only if a pick that clashes has an alternative" {
-  tray = thumbnails_named("home lock unlock")
-  expect remedy(thumbnails_named("unlock-solid"), tray, [false; 3], :normal) == :choose_by_hand
-  expect remedy(thumbnails_named("home-solid"), tray, [each(false, true); 3], :normal) == :no_swap
-}
-
-test "a release is the remedy only if no unheld pick that clashes has an alternative" {
-  tray = thumbnails_named("lock unlock")
-  choices = thumbnails_named("lock-solid unlock-solid")
-  expect remedy(choices, tray, [true, false], :normal) == :choose_by_hand
-  expect remedy(choices[..1], tray, [true, false], :normal) == :release
-  expect remedy(choices, tray, [true, true], :normal) == :release
-}
-
-test "untangling swaps the other icon of a pair if one is held, and neither if both are" {
-  (choices, tray) = ("file-plus-badge file-minus-badge", "file-plus file-minus")
-  expect repaired(choices, tray, held: "file-minus") == "file-plus-badge file-minus"
-  expect repaired(choices, tray, held: tray) == tray
-}
-
-test "untangling keeps the earlier icon, and doesn't swap in two that look alike" {
-  choices = "square-plus square-minus square-x minus home-solid"
-  expect repaired(choices, "circle-plus home circle-minus circle-x")
-    == "circle-plus home minus square-x"
-}
-
-test "untangling swaps the earlier icon if it has to, and leaves a pair that it can't help" {
-  expect repaired("minus file-plus-badge key", "file-plus file-minus lock unlock")
-    == "file-plus-badge file-minus lock unlock"
-}
-
-test "untangling goes back to an icon whose alternative another swap has freed" {
-  // square-minus looks like square-plus, which leaves only after circle-minus's turn.
-  choices = thumbnails_named("square-minus plus")
-  tray = thumbnails_named("square-question square-plus circle-dots circle-minus")
-  expect alternatives(choices, tray, 3, :normal).is_empty()
-  expect names_of(untangled(choices, tray, [false; 4], :normal))
-    == "square-question plus circle-dots square-minus"
-}
-
-test "untangling doesn't turn new mail into a new chat" {
-  expect repaired("chat-plus plus", "mail-x-badge mail-plus-badge")
-    == "mail-x-badge mail-plus-badge"
-}
-
-test "untangling leaves a tray alone if nothing in it clashes" {
-  expect repaired("home-solid plus", "home file-plus") == "home file-plus"
-  expect repaired("home-solid plus", "") == ""
 }
 
 test "an icon's opposite is never offered in its place" {

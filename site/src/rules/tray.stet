@@ -2,7 +2,7 @@
 import json { Json }
 import unicode
 import ../catalog/icon { Style }
-import ./alternatives { untangled }
+import ./fix_all { fix_all }
 import ./label { Label, Refusal, id_for, max_characters }
 import ./likeness { Strictness, Thumbnail }
 import ./pick { Pick, ShownPick }
@@ -212,7 +212,7 @@ pub fn Tray.look_up(self, catalog: [Thumbnail]) -> List<ShownPick> {
 }
 
 // Swaps out every unheld look-alike that has an exact alternative.
-pub fn Tray.untangle(edit self, catalog: [Thumbnail], strictness: Strictness) {
+pub fn Tray.fix_all(edit self, catalog: [Thumbnail], strictness: Strictness) {
   // No pick is lost, even one that the catalog lacks, and only its icon can change.
   claim @picks.size == old @picks.size
   claim every place, pick in old @picks {
@@ -220,10 +220,10 @@ pub fn Tray.untangle(edit self, catalog: [Thumbnail], strictness: Strictness) {
       and (@picks[place].name == pick.name or catalog.any(entry => entry.icon.name == pick.name))
   }
 
-  // Each of the others gives its place to what `untangled` chose for it.
+  // Each of the others gives its place to what `fix_all` chose for it.
   spec before = (old @look_up(catalog)).map(shown => shown.thumbnail)
   spec was_held = (old @look_up(catalog)).map(shown => shown.pick.is_held)
-  claim every index, chosen in untangled(catalog, before, was_held, strictness) {
+  claim every index, chosen in fix_all(catalog, before, was_held, strictness) {
     every place, pick in old @picks {
       if pick.name == before[index].icon.name { @picks[place].name == chosen.icon.name }
     }
@@ -231,15 +231,15 @@ pub fn Tray.untangle(edit self, catalog: [Thumbnail], strictness: Strictness) {
 
   found = @look_up(catalog)
   thumbnails = found.map(shown => shown.thumbnail)
-  repaired = untangled(catalog, thumbnails, found.map(shown => shown.pick.is_held), strictness)
+  fixed = fix_all(catalog, thumbnails, found.map(shown => shown.pick.is_held), strictness)
 
-  // The picks have no repeats, and so neither has their repair.
+  // The picks have no repeats, and so neither has what Fix all makes of them.
   prove every later in 0..thumbnails.size {
     every earlier in 0..later { thumbnails[earlier].icon.name != thumbnails[later].icon.name }
   }
 
   // A name that stays can't be swapped in too, since it's not in the catalog.
-  prove every chosen in repaired { catalog.any(entry => entry.icon.name == chosen.icon.name) }
+  prove every chosen in fixed { catalog.any(entry => entry.icon.name == chosen.icon.name) }
   prove every pick in @picks {
     thumbnails.any(own => own.icon.name == pick.name)
       == catalog.any(entry => entry.icon.name == pick.name)
@@ -247,7 +247,7 @@ pub fn Tray.untangle(edit self, catalog: [Thumbnail], strictness: Strictness) {
 
   @picks = @picks.map(pick => {
     index = thumbnails.find_where(own => own.icon.name == pick.name) else return pick
-    Pick { ..pick, name: repaired[index].icon.name }
+    Pick { ..pick, name: fixed[index].icon.name }
   })
 }
 

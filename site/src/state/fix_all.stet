@@ -1,6 +1,6 @@
 // Runs Fix all, and keeps the list of its swaps.
 import ../catalog/icon { Icon }
-import ../rules/alternatives { Remedy, remedy }
+import ../rules/advice { Advice, advice_for }
 import ../rules/pick { ShownPick }
 import ./history
 import ./saved
@@ -14,7 +14,7 @@ pub var swaps: List<Swap> = []
 // Makes all of its swaps as one step of Undo, and returns how many there were.
 pub fn run() -> Int {
   made = history.change(it => {
-    it.untangle(toolbar.catalog, saved.strictness)
+    it.fix_all(toolbar.catalog, saved.strictness)
     swaps_between(toolbar.shown_picks, it.look_up(toolbar.catalog))
   })
 
@@ -36,7 +36,7 @@ fn swaps_between(before: [ShownPick], after: [ShownPick]) -> List<Swap> {
 
 pub fn dismiss_swaps() { @swaps = [] }
 
-pub fn find_remedy() -> Remedy {
+pub fn find_advice() -> Advice {
   is_held = toolbar.shown_picks.map(shown => shown.pick.is_held)
-  remedy(toolbar.catalog, toolbar.thumbnails, is_held, saved.strictness)
+  advice_for(toolbar.catalog, toolbar.thumbnails, is_held, saved.strictness)
 }

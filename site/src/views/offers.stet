@@ -68,7 +68,7 @@ pub view FixAll() {
       return
     }
 
-    advice = match fix_all.find_remedy() {
+    advice = match fix_all.find_advice() {
       :release_for_exact(place) =>
         "Release {toolbar.shown_picks[place].pick.label.text}, which has an exact alternative."
       :choose_by_hand => "No alternative is exact, so choose one by hand."
