@@ -1,16 +1,18 @@
-import ./helpers { thumbnails_named }
+import ./helpers { shown_picks_named, thumbnails_named }
+
+fn advised(choices: Str, tray: Str, held: Str = "") -> Advice {
+  advice_for(thumbnails_named(choices), shown_picks_named(tray, held: held), :normal)
+}
 
 test "a swap would help only if a pick that clashes has an alternative" {
-  tray = thumbnails_named("home lock unlock")
-  expect advice_for(thumbnails_named("unlock-solid"), tray, [false; 3], :normal) == :choose_by_hand
-  expect advice_for(thumbnails_named("home-solid"), tray, [each(false, true); 3], :normal)
-    == :no_swap
+  tray = "home lock unlock"
+  expect advised("unlock-solid", tray) == :choose_by_hand
+  expect advised("home-solid", tray, held: each("", tray)) == :no_swap
 }
 
 test "a release is advised only if no unheld pick that clashes has an alternative" {
-  tray = thumbnails_named("lock unlock")
-  choices = thumbnails_named("lock-solid unlock-solid")
-  expect advice_for(choices, tray, [true, false], :normal) == :choose_by_hand
-  expect advice_for(choices[..1], tray, [true, false], :normal) == :release
-  expect advice_for(choices, tray, [true, true], :normal) == :release
+  tray = "lock unlock"
+  expect advised("lock-solid unlock-solid", tray, held: "lock") == :choose_by_hand
+  expect advised("lock-solid", tray, held: "lock") == :release
+  expect advised("lock-solid unlock-solid", tray, held: tray) == :release
 }

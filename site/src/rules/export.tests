@@ -3,7 +3,7 @@ import math { tau }
 import ../catalog/catalog
 import ../drawing/drawing { Drawing, stroke_width }
 import ../drawing/geometry { Figure, Point, Segment }
-import ./helpers { thumbnails_named }
+import ./helpers { shown_picks_named, thumbnails_named }
 import ./likeness { Thumbnail, shrink }
 import ./pixels { rendered }
 import ./pick { Pick }
@@ -13,8 +13,6 @@ fn labeled(thumbnail: Thumbnail, text: Str) -> ShownPick {
 }
 
 fn by_name(thumbnail: Thumbnail) -> ShownPick { labeled(thumbnail, thumbnail.icon.name) }
-
-fn shown_picks_named(names: Str) -> List<ShownPick> { thumbnails_named(names).map(by_name) }
 
 // Reads one attribute of each `tag` back out of the text.
 fn attributes(svg: Str, tag: Str, name: Str) -> List<Text> {

@@ -3,72 +3,76 @@ import ./alternatives {
   alternatives, is_alternative, is_distinct, is_exact, keeps_the_sense, loses_nothing, stands_apart,
 }
 import ./likeness { Strictness, Thumbnail, clashes_are_mutual, do_clash }
+import ./pick { ShownPick }
 
 // Swaps each unheld pick that clashes for an exact alternative, until none that clashes has one. It
-// starts from the end, so that of two look-alikes it's the earlier that stays.
+// starts from the end, so that of two look-alikes it's the earlier that stays. Returns the
+// thumbnail that each pick ends up with.
 pub fn fix_all(
   catalog: [Thumbnail],
-  thumbnails: [Thumbnail],
-  is_held: [Bool],
+  shown_picks: [ShownPick],
   strictness: Strictness,
 ) -> List<Thumbnail> {
-  require is_held.size == thumbnails.size
-  claim is_fair_fix(result, thumbnails, catalog, strictness)
-  claim every place, thumbnail in thumbnails {
-    if is_held[place] { identical(result[place], thumbnail) }
+  spec before = shown_picks.map(shown => shown.thumbnail)
+  claim is_fair_fix(result, before, catalog, strictness)
+  claim every place, shown in shown_picks {
+    if shown.pick.is_held { identical(result[place], shown.thumbnail) }
   }
 
   claim every place in 0..result.size {
-    is_held[place] or is_settled(catalog, result, place, strictness)
+    shown_picks[place].pick.is_held or is_settled(catalog, result, place, strictness)
   }
 
   claim terminates
 
   // No pick loses a keyword, or changes its style.
-  claim every place, thumbnail in thumbnails {
+  claim every place, thumbnail in before {
     every word in thumbnail.icon.meaning + thumbnail.icon.subject {
       result[place].icon.meaning.has(word) or result[place].icon.subject.has(word)
     }
   }
 
-  claim every place, thumbnail in thumbnails {
+  claim every place, thumbnail in before {
     result[place].icon.is_solid() == thumbnail.icon.is_solid()
   }
 
   // The tray would drop a repeat, and so lose an icon.
-  claim if has_no_repeats(thumbnails) { has_no_repeats(result) }
+  claim if has_no_repeats(before) { has_no_repeats(result) }
 
-  var fixed: List<Thumbnail> = thumbnails
-  spec var is_original = thumbnails.map(_ => true)
+  var fixed = shown_picks.map(shown => shown.thumbnail)
+  spec var is_original = before.map(_ => true)
 
   // An icon that's swapped out may have been all that blocked another's alternative.
   loop {
-    invariant is_under_way(fixed, thumbnails, is_original, catalog, strictness)
-    invariant every kept, thumbnail in thumbnails {
-      if is_held[kept] { identical(fixed[kept], thumbnail) }
+    invariant is_under_way(fixed, before, is_original, catalog, strictness)
+    invariant every kept, shown in shown_picks {
+      if shown.pick.is_held { identical(fixed[kept], shown.thumbnail) }
     }
 
     decreases is_original.count_of(true)
 
     spec originals = is_original.count_of(true)
     var has_swapped = false
-    for place in reverse 0..thumbnails.size {
-      invariant is_under_way(fixed, thumbnails, is_original, catalog, strictness)
-      invariant every kept, thumbnail in thumbnails {
-        if is_held[kept] { identical(fixed[kept], thumbnail) }
+    for place in reverse 0..shown_picks.size {
+      invariant is_under_way(fixed, before, is_original, catalog, strictness)
+      invariant every kept, shown in shown_picks {
+        if shown.pick.is_held { identical(fixed[kept], shown.thumbnail) }
       }
 
       invariant is_original.count_of(true) <= originals - if has_swapped { 1 } else { 0 }
-      invariant has_swapped or every done in place + 1..thumbnails.size {
-        is_held[done] or is_settled(catalog, fixed, done, strictness)
+      invariant has_swapped or every done in place + 1..before.size {
+        shown_picks[done].pick.is_held or is_settled(catalog, fixed, done, strictness)
       }
 
-      if is_held[place] or stands_apart(fixed[place], fixed, place, strictness) { continue }
+      if shown_picks[place].pick.is_held or stands_apart(fixed[place], fixed, place, strictness) {
+        continue
+      }
+
       offers = alternatives(catalog, fixed, place, strictness)
       exact = offers.find_where(offer => is_exact(offer.icon, fixed[place].icon))
       prove if exact is none { is_settled(catalog, fixed, place, strictness) }
       best = offers[exact else continue]
-      proof a_swap_is_fair(fixed, thumbnails, catalog, place, best, strictness)
+      proof a_swap_is_fair(fixed, before, catalog, place, best, strictness)
       fixed[place] = best
       has_swapped = true
       spec is_original = is_original.with_item_at(place, false)
@@ -119,14 +123,14 @@ spec fn has_no_repeats(thumbnails: [Thumbnail]) -> Bool {
 // What's true between swaps. An icon that was swapped in never clashes, so it's never swapped out.
 spec fn is_under_way(
   fixed: [Thumbnail],
-  thumbnails: [Thumbnail],
+  before: [Thumbnail],
   is_original: [Bool],
   catalog: [Thumbnail],
   strictness: Strictness,
 ) -> Bool {
-  is_fair_fix(fixed, thumbnails, catalog, strictness)
-    and (has_no_repeats(fixed) or not has_no_repeats(thumbnails))
-    and is_original.size == thumbnails.size
+  is_fair_fix(fixed, before, catalog, strictness)
+    and (has_no_repeats(fixed) or not has_no_repeats(before))
+    and is_original.size == before.size
     and every place, thumbnail in fixed {
       is_original[place] or is_distinct(thumbnail, fixed, place, strictness)
     }
@@ -135,17 +139,17 @@ spec fn is_under_way(
 // A fix is still fair once an icon that clashes has given way to an exact alternative.
 proof fn a_swap_is_fair(
   fixed: [Thumbnail],
-  thumbnails: [Thumbnail],
+  before: [Thumbnail],
   catalog: [Thumbnail],
   place: Int,
   best: Thumbnail,
   strictness: Strictness,
 ) {
-  require is_fair_fix(fixed, thumbnails, catalog, strictness)
-  require 0 <= place < thumbnails.size and not is_distinct(fixed[place], fixed, place, strictness)
+  require is_fair_fix(fixed, before, catalog, strictness)
+  require 0 <= place < before.size and not is_distinct(fixed[place], fixed, place, strictness)
   require catalog.count_of(best) > 0 and is_alternative(best, fixed, place, strictness)
   require loses_nothing(best.icon, fixed[place].icon)
-  claim is_fair_fix(fixed.with_item_at(place, best), thumbnails, catalog, strictness)
+  claim is_fair_fix(fixed.with_item_at(place, best), before, catalog, strictness)
 
   // This swap can't spoil an earlier one, since a clash goes both ways.
   claim every other, thumbnail in fixed {
@@ -159,5 +163,5 @@ proof fn a_swap_is_fair(
   }
 
   // No icon that was swapped in clashes, so this clash was there from the start.
-  prove identical(fixed[place], thumbnails[place])
+  prove identical(fixed[place], before[place])
 }

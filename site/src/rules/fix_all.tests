@@ -1,8 +1,7 @@
-import ./helpers { names_of, thumbnails_named }
+import ./helpers { names_of, shown_picks_named, thumbnails_named }
 
 fn fixed(choices: Str, tray: Str, held: Str = "") -> Text {
-  is_held = tray.words().list().map(name => held.words().any(other => other == name))
-  names_of(fix_all(thumbnails_named(choices), thumbnails_named(tray), is_held, :normal))
+  names_of(fix_all(thumbnails_named(choices), shown_picks_named(tray, held: held), :normal))
 }
 
 test "Fix all swaps the other icon of a pair if one is held, and neither if both are" {
@@ -25,9 +24,9 @@ test "Fix all swaps the earlier icon if it has to, and leaves a pair that it can
 test "Fix all goes back to an icon whose alternative another swap has freed" {
   // square-minus looks like square-plus, which leaves only after circle-minus's turn.
   choices = thumbnails_named("square-minus plus")
-  tray = thumbnails_named("square-question square-plus circle-dots circle-minus")
-  expect alternatives(choices, tray, 3, :normal).is_empty()
-  expect names_of(fix_all(choices, tray, [false; 4], :normal))
+  tray = "square-question square-plus circle-dots circle-minus"
+  expect alternatives(choices, thumbnails_named(tray), 3, :normal).is_empty()
+  expect names_of(fix_all(choices, shown_picks_named(tray), :normal))
     == "square-question plus circle-dots square-minus"
 }
 

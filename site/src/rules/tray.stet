@@ -221,32 +221,32 @@ pub fn Tray.fix_all(edit self, catalog: [Thumbnail], strictness: Strictness) {
   }
 
   // Each of the others gives its place to what `fix_all` chose for it.
-  spec before = (old @look_up(catalog)).map(shown => shown.thumbnail)
-  spec was_held = (old @look_up(catalog)).map(shown => shown.pick.is_held)
-  claim every index, chosen in fix_all(catalog, before, was_held, strictness) {
+  spec before = old @look_up(catalog)
+  claim every index, chosen in fix_all(catalog, before, strictness) {
     every place, pick in old @picks {
-      if pick.name == before[index].icon.name { @picks[place].name == chosen.icon.name }
+      if pick.name == before[index].pick.name { @picks[place].name == chosen.icon.name }
     }
   }
 
-  found = @look_up(catalog)
-  thumbnails = found.map(shown => shown.thumbnail)
-  fixed = fix_all(catalog, thumbnails, found.map(shown => shown.pick.is_held), strictness)
+  shown_picks = @look_up(catalog)
+  fixed = fix_all(catalog, shown_picks, strictness)
 
   // The picks have no repeats, and so neither has what Fix all makes of them.
-  prove every later in 0..thumbnails.size {
-    every earlier in 0..later { thumbnails[earlier].icon.name != thumbnails[later].icon.name }
+  prove every later in 0..shown_picks.size {
+    every earlier in 0..later {
+      shown_picks[earlier].pick.name != shown_picks[later].pick.name
+    }
   }
 
   // A name that stays can't be swapped in too, since it's not in the catalog.
   prove every chosen in fixed { catalog.any(entry => entry.icon.name == chosen.icon.name) }
   prove every pick in @picks {
-    thumbnails.any(own => own.icon.name == pick.name)
+    shown_picks.any(shown => shown.pick.name == pick.name)
       == catalog.any(entry => entry.icon.name == pick.name)
   }
 
   @picks = @picks.map(pick => {
-    index = thumbnails.find_where(own => own.icon.name == pick.name) else return pick
+    index = shown_picks.find_where(shown => shown.pick.name == pick.name) else return pick
     Pick { ..pick, name: fixed[index].icon.name }
   })
 }

@@ -37,6 +37,5 @@ fn swaps_between(before: [ShownPick], after: [ShownPick]) -> List<Swap> {
 pub fn dismiss_swaps() { @swaps = [] }
 
 pub fn find_advice() -> Advice {
-  is_held = toolbar.shown_picks.map(shown => shown.pick.is_held)
-  advice_for(toolbar.catalog, toolbar.thumbnails, is_held, saved.strictness)
+  advice_for(toolbar.catalog, toolbar.shown_picks, saved.strictness)
 }
