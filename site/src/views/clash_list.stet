@@ -5,7 +5,8 @@ import ../state/comparison
 import ../state/saved
 import ../state/toolbar
 import ./caption { Caption }
-import ./offers { FixAll, Offers }
+import ./fix_all_button { FixAllButton }
+import ./offers { Offers }
 import ./pixel_loupe { PixelLoupe }
 import ./swap_list { SwapList }
 
@@ -62,7 +63,7 @@ view Verdict() {
         }
       </select>
     </div>
-    if @count > 0 { <FixAll/> }
+    if @count > 0 { <FixAllButton/> }
   </div>
 }
 

@@ -30,6 +30,3 @@ p { margin: 0; color: var(--muted-foreground); font-size: 0.72rem; line-height: 
   background: var(--green-wash);
   color: var(--green);
 }
-
-.fix { background: var(--orange); color: var(--sheet) }
-.fix:hover { filter: brightness(1.1) }

@@ -1,12 +1,7 @@
 import icons
 import ../catalog/icon { Icon }
 import ../rules/alternatives { is_exact, lost_keywords, shared_keywords }
-import ../rules/pixels { ToolbarSize }
 import ../state/comparison
-import ../state/fix_all
-import ../state/message
-import ../state/saved
-import ../state/toolbar
 import ./glyph { Glyph }
 
 const offers_shown = 4
@@ -56,33 +51,4 @@ fn caveat_for(offer: Icon, original: Icon) -> Text? {
   }
 
   "Not exact: {changes.join("; ")}"
-}
-
-pub view FixAll() {
-  fn press() {
-    swapped = fix_all.run()
-    left = comparison.clashes.size
-    done = "Swapped {swapped.with_noun("icon", "icons")}."
-    if left == 0 {
-      message.show(done, kind: :success)
-      return
-    }
-
-    advice = match fix_all.find_advice() {
-      :release_for_exact(place) =>
-        "Release {toolbar.shown_picks[place].pick.label.text}, which has an exact alternative."
-      :choose_by_hand => "No alternative is exact, so choose one by hand."
-      :release => "Only held picks have alternatives, so release one."
-      :no_swap if ToolbarSize.all.any(size => size.pixels > saved.size.pixels) =>
-        "No swap would help. Try a larger size, or fewer icons."
-      :no_swap => "No swap would help. Try fewer icons."
-    }
-
-    rest = "{left.with_noun("pair is", "pairs are")} left. {advice}"
-    message.show(if swapped == 0 { rest } else { "{done} {rest}" }, kind: :warning)
-  }
-
-  <button class="small fix" on.click={press()}>
-    <icons.Icon name={icons.wand_sparkles}/>"Fix all"
-  </button>
 }
