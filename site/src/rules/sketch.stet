@@ -1,30 +1,13 @@
 // Ranks icons by how well they match a sketch.
 import ../catalog/icon { Icon }
 import ../drawing/geometry { Figure, Point, Segment }
+import ./rounding { nearest_pixel }
 import ./shape { Shape }
-
-const steps_per_pixel = 1024
 
 // A place that the pen passed, in pixels from the pad's corner. It's just as the browser reported
 // it, since rounding it would make a sketch's shape depend on its place. A sketch is a list of
 // these.
 pub data Dot { place: Point, starts_stroke: Bool = false }
-
-pub fn whole_pixels(distance: F64) -> Int {
-  steps = (distance * F64(steps_per_pixel)).round().to_int_clamped(i32.min_value(), i32.max_value())
-  pixels_in(steps)
-}
-
-// Many screens put dots just half a pixel apart, and the browser's figures are slightly off. So
-// this rounds up from a little under a half, where that error can't tip it.
-fn pixels_in(steps: Int) -> Int {
-  // A distance that's within two steps of so many half pixels rounds just as those would.
-  claim every halves: Int {
-    if -2 <= steps - halves * 512 <= 2 { result == (halves + 1).floor_div(2) }
-  }
-
-  (steps + steps_per_pixel / 2 + 4).floor_div(steps_per_pixel)
-}
 
 // A dot, in whole pixels from the sketch's first dot.
 data Offset { x: Int, y: Int, starts_stroke: Bool }
@@ -80,8 +63,8 @@ pub proof fn ranks_the_same_anywhere(candidates: [Candidate], here: [Dot], there
 fn offsets(sketch: [Dot]) -> List<Offset> {
   first = sketch.first() else return []
   sketch.map(dot => Offset {
-    x: whole_pixels(dot.place.x - first.place.x),
-    y: whole_pixels(dot.place.y - first.place.y),
+    x: nearest_pixel(dot.place.x - first.place.x),
+    y: nearest_pixel(dot.place.y - first.place.y),
     starts_stroke: dot.starts_stroke,
   })
 }

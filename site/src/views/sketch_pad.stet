@@ -2,7 +2,8 @@ import browser
 import icons
 import ../drawing/geometry { Point }
 import ../rules/doodles { Doodle }
-import ../rules/sketch { Dot, whole_pixels }
+import ../rules/rounding { nearest_pixel }
+import ../rules/sketch { Dot }
 import ../state/finder
 import ./tool_button { ToolButton }
 
@@ -98,7 +99,7 @@ fn place_of(event: PointerEvent) -> Point { Point { x: event.x, y: event.y } }
 fn trail(dots: [Dot]) -> Text {
   var path = ""
   for dot in dots {
-    place = "{whole_pixels(dot.place.x)} {whole_pixels(dot.place.y)}"
+    place = "{nearest_pixel(dot.place.x)} {nearest_pixel(dot.place.y)}"
     path.add(if dot.starts_stroke { "M{place}h0" } else { "L{place}" })
   }
 
